@@ -1,0 +1,44 @@
+// The Go side of netip.stet. stet adds its types and a main function to this package.
+package main
+
+import (
+	"encoding/binary"
+	"net/netip"
+	"strings"
+)
+
+// ParseHops reads each text as an address, and gives nil for one that isn't.
+func ParseHops(texts [][]byte) []Ip {
+	ips := make([]Ip, len(texts))
+	for i, text := range texts {
+		if address, ok := parseHop(string(text)); ok {
+			ips[i] = toIp(address)
+		}
+	}
+	return ips
+}
+
+// parseHop accepts 192.0.2.1, 192.0.2.1:80, 2001:db8::1, [2001:db8::1] and [2001:db8::1]:80.
+func parseHop(text string) (netip.Addr, bool) {
+	if strings.HasPrefix(text, "[") && strings.HasSuffix(text, "]") {
+		address, err := netip.ParseAddr(text[1 : len(text)-1])
+		return address, err == nil && address.Is6()
+	}
+	if address, err := netip.ParseAddr(text); err == nil {
+		return address, true
+	}
+	endpoint, err := netip.ParseAddrPort(text)
+	return endpoint.Addr(), err == nil
+}
+
+func toIp(address netip.Addr) Ip {
+	bytes := address.AsSlice()
+	if address.Is4() {
+		return IpV4{Bits: binary.BigEndian.Uint32(bytes)}
+	}
+	return IpV6{
+		High: binary.BigEndian.Uint64(bytes[:8]),
+		Low:  binary.BigEndian.Uint64(bytes[8:]),
+		Zone: []byte(address.Zone()),
+	}
+}
