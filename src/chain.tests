@@ -1,0 +1,39 @@
+// Shows each hop, with a malformed one in angle brackets.
+fn shown(line: [u8]) -> Text? {
+  hops = try parse(line)
+  hops
+    .map(hop => match hop {
+      :address(parsed) => "{parsed}"
+      :malformed(text) => "<{text.utf8_lossy()}>"
+    })
+    .join(" ")
+}
+
+test "the peer comes first, and then the header from its end" {
+  expect shown("10.0.0.3:443 10.0.0.1, ::ffff:10.0.0.2") == "10.0.0.3 10.0.0.2 10.0.0.1"
+  expect shown(" \t10.0.0.3\t10.0.0.1 ,\t10.0.0.2 ") == "10.0.0.3 10.0.0.2 10.0.0.1"
+}
+
+test "a request needn't have a header" { expect shown(each("::1", "::1 \t")) == "::1" }
+
+test "blank lines and comments aren't requests" {
+  expect shown(each("", " \t", "# 10.0.0.1", "  #")) is none
+}
+
+test "a header can't start a comment" { expect shown("::1 # a, ::2") == "::1 ::2 <# a>" }
+
+test "an empty entry is a malformed hop" {
+  expect shown("::1 ::3,,::2") == "::1 ::2 <> ::3"
+  expect shown("::1 ::2, ") == "::1 <> ::2"
+  expect shown("::1 ,") == "::1 <> <>"
+}
+
+test "only a comma separates entries" {
+  expect shown("::1 ::3 ::2") == "::1 <::3 ::2>"
+  expect shown("::1, ::2") == "<::1,> ::2"
+}
+
+test "a quote or a stray byte stays inside its own hop" {
+  expect shown("::1 \"::3, ::2") == "::1 ::2 <\"::3>"
+  expect shown(concat(["::1 ", [0xe2], ",::2"])) == "::1 ::2 <\u{fffd}>"
+}
