@@ -31,6 +31,25 @@ func parseHop(text string) (netip.Addr, bool) {
 	return endpoint.Addr(), err == nil
 }
 
+// ParsePrefix reads a network or a lone address, and gives nil for anything else.
+func ParsePrefix(text string) *Prefix {
+	addressText, lengthText, hasLength := strings.Cut(text, "/")
+	address, err := netip.ParseAddr(addressText)
+	if err != nil {
+		return nil
+	}
+	if !hasLength {
+		return &Prefix{IP: toIp(address), Length: uint8(address.BitLen())}
+	}
+
+	// netip's prefixes can't have a zone, so the length is checked without it.
+	prefix, err := netip.ParsePrefix(address.WithZone("").String() + "/" + lengthText)
+	if err != nil {
+		return nil
+	}
+	return &Prefix{IP: toIp(address), Length: uint8(prefix.Bits())}
+}
+
 func toIp(address netip.Addr) Ip {
 	bytes := address.AsSlice()
 	if address.Is4() {
