@@ -1,0 +1,175 @@
+// Walks a chain backward from the server, to find who can be believed. Hops are nearest first.
+import ./address { Address }
+import ./chain { Hop }
+import ./proxies as _ { Proxy, server }
+
+// A hop that's trusted, with the names of all the proxies that it may be.
+pub data Trusted { address: Address, names: List<Text> }
+
+pub type Stop =
+  | not_a_proxy(Address)
+  | off_route(Address)  // It's a proxy, but may not forward to whoever received from it.
+  | malformed(List<u8>)
+  | end_of_chain
+
+// `route` is nearest first, and `stop` is about the hop that comes next.
+pub data Verdict { route: List<Trusted>, stop: Stop }
+
+// Returns none if the client is unknown. The proxy that passed on a malformed hop is no stand-in
+// for it, since a proxy's address is often let in where a stranger's isn't.
+pub fn Verdict.client(self) -> Address? {
+  match @stop {
+    :not_a_proxy(sender) | :off_route(sender) => sender
+    :malformed(_) => none
+    :end_of_chain => @route.last()?.address
+  }
+}
+
+pub fn walk(proxies: [Proxy], hops: [Hop]) -> Verdict {
+  claim is_route(proxies, hops, result.route)
+  claim is_stop(proxies, hops, result.route, result.stop)
+
+  var route = List<Trusted>(), receivers: List<Text> = [server]
+  for at, hop in hops {
+    invariant route.size == at and receivers == receivers_of(route, at)
+    invariant is_route(proxies, hops, route)
+
+    sender = match hop {
+      :address(parsed) => parsed
+      :malformed(text) => return Verdict { route, stop: :malformed(text) }
+    }
+
+    names = senders(proxies, sender, receivers)
+    if names.is_empty() {
+      is_proxy = proxies.any(proxy => proxy.has_address(sender))
+      return Verdict {
+        route,
+        stop: if is_proxy { :off_route(sender) } else { :not_a_proxy(sender) },
+      }
+    }
+
+    route.push(Trusted { address: sender, names })
+    receivers = names
+  }
+
+  Verdict { route, stop: :end_of_chain }
+}
+
+// Returns the names of the proxies that have this address and may forward to one of the receivers.
+fn senders(proxies: [Proxy], sender: Address, receivers: [Text]) -> List<Text> {
+  claim result == allowed_senders(proxies, sender, receivers)
+
+  proxies
+    .filter(
+      proxy => proxy.forwards_to.any(name => receivers.has(name)) and proxy.has_address(sender)
+    )
+    .map(proxy => copy proxy.name)
+}
+
+spec fn allowed_senders(proxies: [Proxy], sender: Address, receivers: [Text]) -> [Text] {
+  claim every name: Text {
+    result.has(name) == any proxy in proxies {
+      proxy.name == name
+        and proxy.has_address(sender)
+        and any receiver in receivers { proxy.forwards_to.has(receiver) }
+    }
+  }
+
+  proxies
+    .filter(
+      proxy => proxy.forwards_to.any(name => receivers.has(name)) and proxy.has_address(sender)
+    )
+    .map(proxy => proxy.name)
+}
+
+// Who received the request from hop `at`.
+spec fn receivers_of(route: [Trusted], at: Int) -> [Text] {
+  if 0 < at <= route.size { route[at - 1].names } else { [server] }
+}
+
+// The route is the chain's nearest hops, and each is a proxy that may forward to its receiver.
+spec fn is_route(proxies: [Proxy], hops: [Hop], route: [Trusted]) -> Bool {
+  route.size <= hops.size and every at, trusted in route {
+    hops[at] == :address(trusted.address)
+      and trusted.names.size > 0
+      and trusted.names == allowed_senders(proxies, trusted.address, receivers_of(route, at))
+  }
+}
+
+// The route can't go on, and `stop` says why.
+spec fn is_stop(proxies: [Proxy], hops: [Hop], route: [Trusted], stop: Stop) -> Bool {
+  next = hops.get(route.size)
+  match stop {
+    :not_a_proxy(sender) =>
+      next == :address(sender) and not proxies.any(proxy => proxy.has_address(sender))
+    :off_route(sender) => next == :address(sender)
+      and proxies.any(proxy => proxy.has_address(sender))
+      and allowed_senders(proxies, sender, receivers_of(route, route.size)).size == 0
+    :malformed(text) => next == :malformed(text)
+    :end_of_chain => next is none
+  }
+}
+
+// The client is the first untrusted hop, or the farthest one if they're all trusted. It's unknown
+// just when that hop is malformed.
+pub proof fn the_client_is_where_trust_ends(proxies: [Proxy], hops: [Hop]) {
+  require hops.size > 0
+
+  claim walk(proxies, hops).client()
+    == match hops[min(walk(proxies, hops).route.size, hops.size - 1)] {
+      :address(sender) => some(sender)
+      :malformed(_) => none
+    }
+}
+
+// **Forgery is futile.** If another chain is the same up to and including the first untrusted hop,
+// it gets the same verdict, whatever is changed, added or removed beyond that.
+pub proof fn nothing_beyond_matters(proxies: [Proxy], hops: [Hop], forged: [Hop]) {
+  require walk(proxies, hops).stop is not :end_of_chain
+  require every at in 0..=walk(proxies, hops).route.size { forged.get(at) == hops.get(at) }
+  claim walk(proxies, forged) == walk(proxies, hops)
+
+  real = walk(proxies, hops)
+  other = walk(proxies, forged)
+  routes_agree(
+    proxies,
+    hops,
+    real.route,
+    forged,
+    other.route,
+    min(real.route.size, other.route.size),
+  )
+}
+
+proof fn routes_agree(
+  proxies: [Proxy],
+  a: [Hop],
+  a_route: [Trusted],
+  b: [Hop],
+  b_route: [Trusted],
+  count: Size,
+) {
+  require is_route(proxies, a, a_route) and is_route(proxies, b, b_route)
+  require count <= a_route.size and count <= b_route.size
+  require every at in 0..count { a[at] == b[at] }
+  claim every at in 0..count { a_route[at] == b_route[at] }
+
+  if count > 0 { routes_agree(proxies, a, a_route, b, b_route, count - 1) }
+}
+
+// **Never skipped.** Nothing at or beyond a malformed hop is trusted, or taken for the client.
+pub proof fn malformed_is_never_skipped(proxies: [Proxy], hops: [Hop], bad: Size) {
+  require hops.get(bad) is some(:malformed(_))
+  claim walk(proxies, hops).route.size <= bad
+  claim if walk(proxies, hops).client() is some(client) { hops[..bad].has(:address(client)) }
+  claim if walk(proxies, hops).route.size == bad { walk(proxies, hops).client() is none }
+}
+
+// **No disguise.** A stranger can't shift the blame. If the hops before theirs are trusted, they're
+// the client. That covers one who connects straight to the server.
+pub proof fn a_stranger_is_the_client(proxies: [Proxy], hops: [Hop], at: Size, stranger: Address) {
+  require hops.get(at) == :address(stranger)
+  require every proxy in proxies { not proxy.has_address(stranger) }
+  claim walk(proxies, hops).route.size <= at
+  claim if walk(proxies, hops).route.size == at { walk(proxies, hops).client() == stranger }
+}
