@@ -1,0 +1,38 @@
+// Words a verdict for people. Nothing beyond the hop that stopped the walk is ever shown.
+import json
+import printf
+import ./proxies
+import ./walk { Trusted, Verdict }
+
+// Gives the client, the reason and the trusted route, on one line.
+pub fn describe(verdict: Verdict) -> Text {
+  line = "{client(verdict)} ({reason(verdict)}); trusted: {route(verdict)}"
+
+  // A malformed hop is a stranger's text, and mustn't be able to redraw the terminal.
+  printf.replace_control_chars(line)
+}
+
+fn client(verdict: Verdict) -> Text {
+  if verdict.client() is some(found) { "{found}" } else { "unknown" }
+}
+
+fn reason(verdict: Verdict) -> Text {
+  match verdict.stop {
+    :not_a_proxy(_) => "not a proxy"
+    :off_route(_) => "may not forward to {last_receiver(verdict)}"
+    :malformed(text) => "malformed hop {json.quote(text.utf8_lossy())}"
+    :end_of_chain => "end of chain"
+  }
+}
+
+fn last_receiver(verdict: Verdict) -> Text {
+  if verdict.route.last() is some(trusted) { names(trusted) } else { proxies.server }
+}
+
+// The route is shown in the order that the request traveled, as the header is.
+fn route(verdict: Verdict) -> Text {
+  if verdict.route.is_empty() { return "none" }
+  verdict.route.reversed().map(trusted => "{names(trusted)} {trusted.address}").join(" > ")
+}
+
+fn names(trusted: Trusted) -> Text { trusted.names.join("|") }
