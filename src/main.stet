@@ -1,10 +1,12 @@
 // realclient trace PROXIES [REQUESTS]
+// realclient diff OLD NEW [REQUESTS]
 //
 // Reads the files and writes the report. The rules are in walk.stet.
 import cli
 import io
 import system
 import ./chain { Hop }
+import ./comparison { Tally }
 import ./proxies { Proxy }
 import ./report
 import ./walk
@@ -12,10 +14,12 @@ import ./walk
 // Works out which address in a forwarding chain can be believed.
 // Each line of REQUESTS, or of standard input, is a peer's address and then its X-Forwarded-For.
 type Command =
-  | trace(proxies: cli.File, requests: cli.File?)  // show each request's client, and why
+  | trace(proxies: cli.File, requests: cli.File?)            // show each request's client, and why
+  | diff(old: cli.File, new: cli.File, requests: cli.File?)  // show whose client would change
 
 Command is cli.Cli
 
+const exit_changed: u8 = 1
 const exit_trouble: u8 = 2
 
 type BadSettings { file: Text, message: Text }
@@ -40,11 +44,30 @@ fn trace_requests(settings: [Proxy], requests: cli.File?) {
   }))
 }
 
+fn compare_requests(current: [Proxy], proposed: [Proxy], requests: cli.File?) -> Tally {
+  var tally = Tally.new()
+  io.with_stdout(add => {
+    for_each_request(requests, (line_number, hops) => {
+      if tally.compare(current, proposed, hops) is some(change) {
+        add("line {line_number}: {report.describe_change(change)}\n")
+      }
+    })
+
+    add("{report.summarize(tally)}\n")
+  })
+
+  tally
+}
+
 fn run(command: Command) -> u8 {
   match command {
     :trace(settings, requests) => {
       trace_requests(read_proxies(settings), requests)
       0
+    }
+    :diff(current, proposed, requests) => {
+      tally = compare_requests(read_proxies(current), read_proxies(proposed), requests)
+      if tally.changed > 0 { exit_changed } else { 0 }
     }
   }
 }

@@ -2,13 +2,14 @@
 import server/scenarios { CommandResult, run_command, start_command, write_file }
 
 const current: [u8] = embed "../examples/current.json"
+const proposed: [u8] = embed "../examples/proposed.json"
 const requests: [u8] = embed "../examples/requests.txt"
 
 fn with_tool(scene: fn()) {
   scenarios.run(
     main,
     autostart: false,
-    files: [("current", current), ("requests", requests)],
+    files: [("current", current), ("proposed", proposed), ("requests", requests)],
     scene,
   )
 }
@@ -33,6 +34,43 @@ test "trace gives each request's client, reason and route" with scenarios {
     expect run_command("trace current requests") == CommandResult { stdout }
     expect run_command("trace current", input: requests) == CommandResult { stdout }
     expect run_command("trace current", input: "") == CommandResult {}
+  })
+}
+
+test "diff shows the requests whose client would change, and exits with 1" with scenarios {
+  stdout = printed([
+    "line 3: 203.0.113.9 -> 198.51.100.200",
+    "  old: 203.0.113.9 (not a proxy); trusted: cdn 198.51.100.200 > balancer 10.0.1.5",
+    "  new: 198.51.100.200 (not a proxy); trusted: balancer 10.0.1.5",
+    "line 4: 198.51.100.7 -> 2001:db8::7",
+    "  old: 198.51.100.7 (may not forward to server); trusted: none",
+    "  new: 2001:db8::7 (not a proxy); trusted: cdn 198.51.100.7",
+    "2 of 6 requests would be attributed differently; 1 would still have an unknown client",
+  ])
+
+  with_tool(() => {
+    expect run_command("diff current proposed requests") == CommandResult { exit_code: 1, stdout }
+  })
+}
+
+test "a new reason for the same client isn't a difference" with scenarios {
+  with_tool(() => {
+    expect run_command("diff current proposed", input: "198.51.100.7\n198.51.100.200")
+      == CommandResult { stdout: "0 of 2 requests would be attributed differently\n" }
+  })
+}
+
+test "a client that becomes unknown is a difference" with scenarios {
+  stdout = printed([
+    "line 1: 198.51.100.7 -> unknown",
+    "  old: 198.51.100.7 (may not forward to server); trusted: none",
+    `  new: unknown (malformed hop "junk"); trusted: cdn 198.51.100.7`,
+    "1 of 1 request would be attributed differently",
+  ])
+
+  with_tool(() => {
+    expect run_command("diff current proposed", input: "198.51.100.7 junk")
+      == CommandResult { exit_code: 1, stdout }
   })
 }
 
@@ -70,6 +108,9 @@ test "trouble with the files or the arguments exits with 2" with scenarios {
     write_file("bad", `{"proxies": {"a": {"addresses": ["::1/64"], "forwards_to": []}}}`)
     expect run_command("trace bad requests")
       == trouble(`bad: a: "::1/64" has bits set after its prefix length`)
+    expect run_command("diff current bad requests")
+      == trouble(`bad: a: "::1/64" has bits set after its prefix length`)
+    expect run_command("diff current proposed x") == trouble("x: no such file or folder")
     expect run_command("trace x requests") == trouble("x: no such file or folder")
     expect run_command("trace current x") == trouble("x: no such file or folder")
     expect run_command(each("", "trace", "walk current")).exit_code == 2

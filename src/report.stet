@@ -1,6 +1,7 @@
-// Words a verdict for people. Nothing beyond the hop that stopped the walk is ever shown.
+// Words verdicts for people. Nothing beyond the hop that stopped the walk is ever shown.
 import json
 import printf
+import ./comparison { Change, Tally }
 import ./proxies
 import ./walk { Trusted, Verdict }
 
@@ -10,6 +11,18 @@ pub fn describe(verdict: Verdict) -> Text {
 
   // A malformed hop is a stranger's text, and mustn't be able to redraw the terminal.
   printf.replace_control_chars(line)
+}
+
+pub fn describe_change(change: Change) -> Text {
+  heading = "{client(change.before)} -> {client(change.after)}"
+  "{heading}\n  old: {describe(change.before)}\n  new: {describe(change.after)}"
+}
+
+pub fn summarize(tally: Tally) -> Text {
+  requests = tally.requests.with_noun("request")
+  summary = "{tally.changed.with_commas()} of {requests} would be attributed differently"
+  if tally.unknown == 0 { return summary }
+  "{summary}; {tally.unknown.with_commas()} would still have an unknown client"
 }
 
 fn client(verdict: Verdict) -> Text {

@@ -1,7 +1,7 @@
 // Walks a chain backward from the server, to find who can be believed. Hops are nearest first.
 import ./address { Address }
 import ./chain { Hop }
-import ./proxies as _ { Proxy, server }
+import ./proxies { Proxy, server }
 
 // A hop that's trusted, with the names of all the proxies that it may be.
 pub data Trusted { address: Address, names: List<Text> }

@@ -31,6 +31,11 @@ diff expected out
 cat requests | expect_exit 0 "$PROGRAM" trace proxies.json
 diff expected out
 
+echo '{"proxies": {}}' > none.json
+expect_exit 0 "$PROGRAM" diff proxies.json proxies.json requests
+expect_exit 1 "$PROGRAM" diff proxies.json none.json requests
+expect_text out 'line 1: 203.0.113.9 -> 10.0.1.5'
+
 expect_exit 2 "$PROGRAM" trace missing requests
 expect_text err 'no such file or folder'
 

@@ -1,0 +1,39 @@
+// Finds the requests that new settings would attribute differently.
+import ./chain { Hop }
+import ./proxies { Proxy }
+import ./walk { Verdict }
+
+pub data Change { before: Verdict, after: Verdict }
+
+// `unknown` counts the requests that have no client under either settings. They haven't changed,
+// but a file in the wrong format is nothing else, and that mustn't look like an all-clear.
+pub type Tally {
+  pub readonly requests: Int = 0,
+  pub readonly changed: Int = 0,
+  pub readonly unknown: Int = 0,
+}
+
+pub fn Tally.new() -> Tally { Tally {} }
+
+// Counts one request, and returns both of its verdicts if its client would change.
+pub fn Tally.compare(edit self, current: [Proxy], proposed: [Proxy], hops: [Hop]) -> Change? {
+  claim (result is none)
+    == (walk.walk(current, hops).client() == walk.walk(proposed, hops).client())
+  claim if result is some(change) {
+    change.before == walk.walk(current, hops) and change.after == walk.walk(proposed, hops)
+  }
+
+  claim @requests == old @requests + 1
+  claim @changed == old @changed + (if result is none { 0 } else { 1 })
+
+  before = walk.walk(current, hops)
+  after = walk.walk(proposed, hops)
+  @requests += 1
+  if before.client() == after.client() {
+    if before.client() is none { @unknown += 1 }
+    return none
+  }
+
+  @changed += 1
+  Change { before, after }
+}
