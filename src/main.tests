@@ -124,3 +124,119 @@ test "a reader that goes away ends the tool with 141" with scenarios {
     expect process.wait_for_exit(1m) == 141
   })
 }
+
+// A model of the whole command, in a world of five machines and three proxies. It calls none of the
+// program's code: it knows each network's members by heart, and tries every route one at a time.
+
+table Machine | plain: Str     | wrapped: Str {
+  first       | "10.0.0.1"     | "::ffff:10.0.0.1"
+  second      | "10.0.0.2"     | "[::ffff:a00:2]:80"
+  stranger    | "203.0.113.9"  | "[::FFFF:203.0.113.9]"
+  link_local  | "fe80::1%eth0" | "[fe80::1%eth0]:443"
+  other_zone  | "fe80::1%eth1" | "fe80:0::1%eth1"
+}
+
+table Range  | plain: Str       | wrapped: Str {
+  only_first | "10.0.0.1"       | "::ffff:10.0.0.1"
+  private    | "10.0.0.0/8"     | "::ffff:10.0.0.0/104"
+  link       | "fe80::%eth0/64" | "fe80::%eth0/64"
+}
+
+table is_member(machine: Machine, range: Range) -> Bool {
+  :first            | :only_first => true
+  :first or :second | :private    => true
+  :link_local       | :link       => true
+  _                 | _           => false
+}
+
+// `links[sender][receiver]` says who may forward to whom. The last receiver is the server.
+data World { ranges: [Range; 3], links: [[Bool; 4]; 3], is_wrapped: Bool }
+const node_names: List<Text> = ["a", "b", "c", "server"]
+const server_node = 3
+
+// A hop with no machine is malformed.
+data Sent { machine: Machine?, is_wrapped: Bool }
+data Sample { peer: Machine, header: List<Sent> } where header.size <= 5
+
+fn World.settings(self) -> Text {
+  entries = List.filled_by(3, node => {
+    range = if @is_wrapped { @ranges[node].wrapped } else { @ranges[node].plain }
+    receivers = [0, 1, 2, 3].filter(to => @links[node][to]).map(to => "\"{node_names[to]}\"")
+    fields = "\"addresses\": [\"{range}\"], \"forwards_to\": [{receivers.join(",")}]"
+    "\"{node_names[node]}\": \{{fields}}"
+  })
+
+  "\{\"proxies\": \{{entries.join(",")}}}"
+}
+
+fn Sample.line(self) -> Text {
+  entries = @header.map(sent => match sent.machine {
+    some(machine) => if sent.is_wrapped { machine.wrapped } else { machine.plain }
+    none => "junk"
+  })
+
+  "{@peer.plain}\t{entries.join(", ")}\n"
+}
+
+// Returns the most hops, from the end of `hops`, that some one route to `receiver` accounts for.
+fn World.longest_route(self, hops: [Machine?], receiver: Int) -> Int {
+  some(some(machine)) = hops.last() else return 0
+  var longest = 0
+  for node in 0..3 {
+    if is_member(machine, @ranges[node]) and @links[node][receiver] {
+      longest = max(longest, 1 + @longest_route(hops[..hops.size - 1], node))
+    }
+  }
+
+  longest
+}
+
+fn World.client(self, sample: Sample) -> Text {
+  var hops = sample.header.map(sent => sent.machine)
+  hops.push(sample.peer)
+  trusted = @longest_route(hops, server_node)
+  found = if trusted == hops.size { hops[0] } else { hops[hops.size - 1 - trusted] }
+  if found is some(machine) { machine.plain } else { "unknown" }
+}
+
+test "both commands agree with the model" (before: World, after: World, samples: List<Sample>)
+    with scenarios {
+  var clients = List<Text>(), changes = List<Text>()
+  for index, sample in samples {
+    (was, now) = (before.client(sample), after.client(sample))
+    clients.push("line {index + 1}: {was}")
+    if was != now { changes.push("line {index + 1}: {was} -> {now}") }
+  }
+
+  with_tool(() => {
+    write_file("before", before.settings())
+    write_file("after", after.settings())
+    input = samples.map(sample => sample.line()).join("")
+    traced = run_command("trace before", input: input)
+    expect traced.exit_code == 0
+    expect traced.stdout.lines().map(line => copy line.cut_text(" (").0) == clients
+
+    compared = run_command("diff before after", input: input)
+    expect compared.stdout.lines().filter(line => line.starts_with("line")).join("\n")
+      == changes.join("\n")
+    expect compared.exit_code == (if changes.is_empty() { 0 } else { 1 })
+  })
+}
+
+test "wrapping the hops and the networks doesn't change a byte of the output" (
+  world: World,
+  samples: List<Sample>,
+) with scenarios {
+  with_tool(() => {
+    outputs = [false, true].map(is_wrapped => {
+      write_file("world", World { ..world, is_wrapped: world.is_wrapped != is_wrapped }.settings())
+      lines = samples.map(sample => {
+        Sample { ..sample, header: sample.header.map(sent => Sent { ..sent, is_wrapped }) }.line()
+      })
+
+      run_command("trace world", input: lines.join(""))
+    })
+
+    expect outputs[0].exit_code == 0 and outputs[0] == outputs[1]
+  })
+}
