@@ -1,6 +1,6 @@
 // Shows each hop, with a malformed one in angle brackets.
 fn shown(line: [u8]) -> Text? {
-  hops = try parse(line)
+  hops = try parse(line, _ => false)
   hops
     .map(hop => match hop {
       :address(parsed) => "{parsed}"
@@ -36,4 +36,19 @@ test "only a comma separates entries" {
 test "a quote or a stray byte stays inside its own hop" {
   expect shown("::1 \"::3, ::2") == "::1 ::2 <\"::3>"
   expect shown(concat(["::1 ", [0xe2], ",::2"])) == "::1 ::2 <\u{fffd}>"
+}
+
+fn numbered_line(count: Int) -> Text {
+  "::1 " + List.filled_by(count, at => "10.0.0.{count - at}").join(",")
+}
+
+test "no hop is lost or repeated where two batches meet" {
+  count = each(1..70)
+  expect shown(numbered_line(count))
+    == "::1 " + List.filled_by(count, at => "10.0.0.{at + 1}").join(" ")
+}
+
+test "parsing ends with the first batch that's enough" {
+  all = parse(numbered_line(200), _ => false) else panic("it's a request")
+  expect parse(numbered_line(200), hops => hops.size > 16) == copy all[..32]
 }

@@ -29,17 +29,24 @@ fn read_proxies(file: cli.File) -> List<Proxy> {
   proxies.parse(source) catch e { fail BadSettings { file: file.text(), message: e.message } }
 }
 
-// Passes each request's line number and hops to `handle`, holding only one line at a time.
-fn for_each_request(file: cli.File?, handle: fn(Int, [Hop]) fails io.Error) {
+// Passes each request's line number and hops to `handle`, holding only one line at a time. The
+// hops go at least as far as a walk would under any of the settings.
+fn for_each_request(
+  file: cli.File?,
+  all_settings: [List<Proxy>],
+  handle: fn(Int, [Hop]) fails io.Error,
+) {
   var line_number = 0
   io.reader_or_stdin(file?.path()).each_line(line => {
     line_number += 1
-    if chain.parse(line) is some(hops) { handle(line_number, hops) }
+    request =
+      chain.parse(line, hops => all_settings.all(settings => walk.is_settled(settings, hops)))
+    if request is some(hops) { handle(line_number, hops) }
   })
 }
 
 fn trace_requests(settings: [Proxy], requests: cli.File?) {
-  io.with_stdout(add => for_each_request(requests, (line_number, hops) => {
+  io.with_stdout(add => for_each_request(requests, [copy settings], (line_number, hops) => {
     add("line {line_number}: {report.describe(walk.walk(settings, hops))}\n")
   }))
 }
@@ -47,7 +54,7 @@ fn trace_requests(settings: [Proxy], requests: cli.File?) {
 fn compare_requests(current: [Proxy], proposed: [Proxy], requests: cli.File?) -> Tally {
   var tally = Tally.new()
   io.with_stdout(add => {
-    for_each_request(requests, (line_number, hops) => {
+    for_each_request(requests, [copy current, copy proposed], (line_number, hops) => {
       if tally.compare(current, proposed, hops) is some(change) {
         add("line {line_number}: {report.describe_change(change)}\n")
       }

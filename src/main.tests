@@ -74,6 +74,19 @@ test "a client that becomes unknown is a difference" with scenarios {
   })
 }
 
+test "a long chain is read as far as either of the settings needs" with scenarios {
+  mesh = `{"proxies": {"mesh": {"addresses": ["10.0.0.0/8"], "forwards_to": ["mesh", "server"]}}}`
+  input = "10.0.1.5 1.1.1.1, 203.0.113.9" + ", 10.0.0.1".repeat(each(1, 6, 7, 8, 15, 100))
+  with_tool(() => {
+    write_file("mesh", mesh)
+    expect run_command("trace mesh", input: input).stdout.starts_with("line 1: 203.0.113.9 (")
+    expect run_command("diff current mesh", input: input).stdout.lines()[0]
+      == "line 1: 10.0.0.1 -> 203.0.113.9"
+    expect run_command("diff mesh current", input: input).stdout.lines()[0]
+      == "line 1: 203.0.113.9 -> 10.0.0.1"
+  })
+}
+
 test "lines may end in CR LF, or in nothing" with scenarios {
   with_tool(() => {
     expect run_command("trace current", input: "::1\r\n\r\n10.0.1.5 10.0.1.6").stdout == printed([

@@ -55,6 +55,11 @@ pub fn walk(proxies: [Proxy], hops: [Hop]) -> Verdict {
   Verdict { route, stop: :end_of_chain }
 }
 
+// Whether these nearest hops decide the verdict, whatever comes after them.
+pub fn is_settled(proxies: [Proxy], nearest: [Hop]) -> Bool {
+  walk(proxies, nearest).stop is not :end_of_chain
+}
+
 // Returns the names of the proxies that have this address and may forward to one of the receivers.
 fn senders(proxies: [Proxy], sender: Address, receivers: [Text]) -> List<Text> {
   claim result == allowed_senders(proxies, sender, receivers)
@@ -139,6 +144,14 @@ pub proof fn nothing_beyond_matters(proxies: [Proxy], hops: [Hop], forged: [Hop]
     other.route,
     min(real.route.size, other.route.size),
   )
+}
+
+// So a chain needn't be parsed to its end.
+pub proof fn settled_hops_are_enough(proxies: [Proxy], hops: [Hop], count: Size) {
+  require count <= hops.size and is_settled(proxies, hops[..count])
+  claim walk(proxies, hops[..count]) == walk(proxies, hops)
+
+  nothing_beyond_matters(proxies, hops[..count], hops)
 }
 
 proof fn routes_agree(

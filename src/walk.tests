@@ -11,7 +11,7 @@ const three_tiers = `
 
 // Gives the client, the kind of stop and the route's names.
 fn outcome(line: Str, source: Str = three_tiers) -> Text {
-  verdict = walk(settings.parse(source), chain.parse(line) else panic("not a request"))
+  verdict = walk(settings.parse(source), chain.parse(line, _ => false) else panic("not a request"))
   client = verdict.client().map(found => "{found}") else "unknown"
   stop = match verdict.stop {
     :not_a_proxy(_) => "not_a_proxy"
