@@ -19,3 +19,23 @@
 4. A hop is trusted exactly when it's one of my proxies, and may forward to whoever received from it.
 5. A comparison shows every request whose client would change, and no other.
 6. A mistake in my proxy settings is refused, and never guessed at.
+
+## Other rules
+
+- An empty entry in a header, as in `a,,b` or after a final comma, is a malformed hop. So are `unknown`
+  and the `-` that some logs write for a missing header. A header that's all blank counts as none.
+- A malformed peer is a malformed hop, and not an error. The run goes on.
+- A port has to be from 0 to 65535, and is then ignored. IPv6 needs brackets to have one, even if it
+  wraps IPv4. Plain IPv4 can't be in brackets, or have leading zeros.
+- Only `::ffff:a.b.c.d` wraps IPv4. NAT64, 6to4 and `::a.b.c.d` addresses are IPv6.
+- An IPv6 network, even `::/0`, holds no IPv4 address, but `::ffff:10.0.0.0/104` is `10.0.0.0/8`.
+- A zone may have only ASCII letters, digits and `-._~`, which is stricter than netip. IPv4 can't have
+  one in either form. A hop that breaks this is malformed.
+- A proxy may forward to itself, or to another of its own addresses, only if `forwards_to` names it.
+- A hop that may be several proxies is shown with all their names, as `inner|admin`.
+- Settings are refused for a missing, unknown or repeated field or proxy, a proxy that's named `server`
+  or has a blank name, a port, a bad zone, or a network with bits set after its length (`10.1.2.3/8`).
+  A proxy with no addresses, or no way to the server, is allowed and is never trusted.
+- A client that becomes unknown, or stops being unknown, is a difference. Two unknowns aren't, and
+  `diff` counts them in its last line.
+- Control characters and invalid bytes in the output are escaped or replaced.
