@@ -32,7 +32,7 @@ pub fn walk(proxies: [Proxy], hops: [Hop]) -> Verdict {
   var route = List<Trusted>(), receivers: List<Text> = [server]
   for at, hop in hops {
     invariant route.size == at and receivers == receivers_of(route, at)
-    invariant is_route(proxies, hops, route)
+    invariant is_route(proxies, hops, route)  // Every hop so far has been trusted.
 
     sender = match hop {
       :address(parsed) => parsed
