@@ -12,8 +12,14 @@ pub type Tally {
   pub readonly changed: Int = 0,
   pub readonly unknown: Int = 0,
 }
+  // No request is counted as both changed and unknown.
+  claim 0 <= @changed and 0 <= @unknown and @changed + @unknown <= @requests
 
-pub fn Tally.new() -> Tally { Tally {} }
+pub fn Tally.new() -> Tally {
+  claim result.requests == 0
+
+  Tally {}
+}
 
 // Counts one request, and returns both of its verdicts if its client would change.
 pub fn Tally.compare(edit self, current: [Proxy], proposed: [Proxy], hops: [Hop]) -> Change? {
@@ -25,6 +31,13 @@ pub fn Tally.compare(edit self, current: [Proxy], proposed: [Proxy], hops: [Hop]
 
   claim @requests == old @requests + 1
   claim @changed == old @changed + (if result is none { 0 } else { 1 })
+  spec stays_unknown =
+    walk.walk(current, hops).client() is none and walk.walk(proposed, hops).client() is none
+  claim @unknown == old @unknown + (if stays_unknown { 1 } else { 0 })
+
+  // **No false all-clear.** A line that doesn't begin with an address is counted as unknown,
+  // whatever the settings are.
+  claim if hops.first() is some(:malformed(_)) { @unknown == old @unknown + 1 }
 
   before = walk.walk(current, hops)
   after = walk.walk(proposed, hops)

@@ -74,6 +74,14 @@ test "a client that becomes unknown is a difference" with scenarios {
   })
 }
 
+test "a file in the wrong format doesn't look like an all-clear" with scenarios {
+  input = printed([`{"peer": "10.0.1.5"}`, "10.0.1.5,203.0.113.9", "GET / 10.0.1.5"])
+  stdout = "0 of 3 requests would be attributed differently; 3 would still have an unknown client\n"
+  with_tool(() => {
+    expect run_command("diff current proposed", input: input) == CommandResult { stdout }
+  })
+}
+
 test "a long chain is read as far as either of the settings needs" with scenarios {
   mesh = `{"proxies": {"mesh": {"addresses": ["10.0.0.0/8"], "forwards_to": ["mesh", "server"]}}}`
   input = "10.0.1.5 1.1.1.1, 203.0.113.9" + ", 10.0.0.1".repeat(each(1, 6, 7, 8, 15, 100))
