@@ -1,6 +1,8 @@
 // The addresses that a proxy may have.
-import addr { Net }
-import ./address { Address }
+part proofs/network
+
+import addr { Addr, Net }
+import ./address { Address, has_valid_zone, ip_of, is_ipv4, number, zone_of }
 import ./netip { Netip, Prefix }
 
 // Like an Address, it holds IPv4 in its plain form, and its zone is empty if it has none.
@@ -16,10 +18,16 @@ pub table Problem   | message: Str {
 const wrapper_length = 96
 
 pub fn Network.parse(text: Str) -> Network {
+  claim if succeeds { is_read_from(text, result) }
+  claim if fails { is_refused(text) }
+
   Network.of(Netip.parse_prefix(text) else fail Problem.not_a_network)
 }
 
 fn Network.of(prefix: Prefix) -> Network {
+  claim succeeds == is_valid(prefix)
+  claim if succeeds { result.stands_for(prefix) }
+
   first = Address.of(prefix.ip) else fail Problem.bad_zone
   was_wrapped = prefix.ip is :v6(..) and first.ip is :v4(_)
   length = Int(prefix.length) - (if was_wrapped { wrapper_length } else { 0 })
@@ -27,11 +35,65 @@ fn Network.of(prefix: Prefix) -> Network {
   // 10.1.2.3/8 may mean one machine or sixteen million, so it's refused. So is ::ffff:10.0.0.0/8,
   // whose length ends inside the wrapper.
   net = Net.new(first.ip, length) else fail Problem.bits_after_length
+  proof starts_at_a_multiple(net, first.ip, length)
   if net.first != first.ip { fail Problem.bits_after_length }
+  prove every other: Address { net.contains_exact(other.ip) == is_in_range(net, other.ip) } by {
+    contains_is_a_range(net, other)
+  }
+
   Network { net, zone: first.zone }
 }
 
 // An IPv6 network, even ::/0, never contains an IPv4 address.
 pub fn Network.contains(self, address: Address) -> Bool {
   @net.contains_exact(address.ip) and @zone == address.zone
+}
+
+// Go was asked about this text, and the network stands for its answer.
+pub spec fn is_read_from(text: Str, network: Network) -> Bool {
+  any Netip.parse_prefix(asked) returned some(prefix) {
+    asked == text and is_valid(prefix) and network.stands_for(prefix)
+  }
+}
+
+// Go was asked about this text, and found no prefix in it, or one with a mistake.
+pub spec fn is_refused(text: Str) -> Bool {
+  any Netip.parse_prefix(asked) returned answer {
+    asked == text and not (answer is some(prefix) and is_valid(prefix))
+  }
+}
+
+// It contains the addresses that the prefix covers, and no others.
+spec fn Network.stands_for(self, prefix: Prefix) -> Bool {
+  every address: Address { @contains(address) == covers(prefix, address) }
+}
+
+// A prefix covers a range of numbers, in its own family and zone. Nothing is unwrapped to say so.
+spec fn covers(prefix: Prefix, address: Address) -> Bool {
+  first = ip_of(prefix.ip)
+  is_ipv4(first) == is_ipv4(address.ip)
+    and zone_of(prefix.ip) == address.zone.bytes
+    and number(first) <= number(address.ip) < number(first) + address_count(prefix)
+}
+
+spec fn is_valid(prefix: Prefix) -> Bool {
+  has_valid_zone(prefix.ip)
+    and free_bits(prefix) >= 0
+    and number(ip_of(prefix.ip)) % address_count(prefix) == 0
+}
+
+spec fn address_count(prefix: Prefix) -> Int { 1 << max(free_bits(prefix), 0) }
+
+spec fn free_bits(prefix: Prefix) -> Int {
+  (if prefix.ip is :v4(_) { 32 } else { 128 }) - prefix.length
+}
+
+// **Either form.** A network that's written wrapped is the same network, or has the same mistake.
+pub proof fn wrapping_changes_nothing(bits: u32, length: u8) {
+  require length <= 32
+
+  spec plain = Prefix { ip: :v4(bits), length }
+  spec wrapped = Prefix { ip: :v6(0, 0xffff_0000_0000 + u64(bits), []), length: length + 96 }
+  claim if Network.of(plain) returns network { Network.of(wrapped) == network }
+  claim if Network.of(plain) fails problem { Network.of(wrapped) fails problem }
 }

@@ -74,3 +74,14 @@ test "flipping a bit leaves a network just when the bit is in its prefix" (
   expect contains(network, "{inside}")
   expect contains(network, "{other}") == (flipped >= length and not changed_family)
 }
+
+// The proofs begin at Go's answer, so this tries each length on its way through Go.
+test "a wrapped network is the plain one at every length" {
+  length = each(1..=32)
+  expect Network.parse("::ffff:128.0.0.0/{96 + length}") == Network.parse("128.0.0.0/{length}")
+  expect Network.parse("128.0.0.0/{length}").net.prefix_length == length
+}
+
+test "a length that ends inside the wrapper is refused" {
+  expect Network.parse("::ffff:0.0.0.0/{each(0..96)}") fails :bits_after_length
+}
