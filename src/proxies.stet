@@ -9,6 +9,8 @@ pub const server = "server"
 pub data Proxy { name: Text, networks: List<Network>, forwards_to: List<Text> }
 
 pub fn Proxy.has_address(self, address: Address) -> Bool {
+  claim result == any each_network in @networks { each_network.contains(address) }
+
   @networks.any(each_network => each_network.contains(address))
 }
 
@@ -19,6 +21,25 @@ data Description is Json { proxies: Map<Text, Entry> }
 data Entry is Json { addresses: List<Text>, forwards_to: List<Text> }
 
 pub fn parse(source: [u8]) -> List<Proxy> {
+  // **Nothing is guessed.** Settings that are accepted have no mistake, and hold just what was
+  // written, in its order.
+  claim if succeeds {
+    json.decode_strict<Description>(source) returns written
+      and result.size == written.proxies.size
+      and every at, item in written.proxies.entry_list() {
+        has_valid_names(item.key, item.value.forwards_to, written)
+          and is_as_written(result[at], item.key, item.value)
+      }
+  }
+
+  // Nor are they refused without a mistake.
+  claim if fails and json.decode_strict<Description>(source) returns written {
+    any name, entry in written.proxies {
+      not has_valid_names(name, entry.forwards_to, written)
+        or any text in entry.addresses { network.is_refused(text) }
+    }
+  }
+
   // A strict reading refuses a misspelled field, and a proxy that's described twice.
   description = json.decode_strict<Description>(source) catch e { fail Invalid { message: "{e}" } }
   var proxies = List<Proxy>()
@@ -32,6 +53,8 @@ pub fn parse(source: [u8]) -> List<Proxy> {
 }
 
 fn check_names(name: Str, forwards_to: [Text], description: Description) {
+  claim succeeds == has_valid_names(name, forwards_to, description)
+
   if name.is_blank() or name == server {
     fail Invalid { message: "a proxy can't be named \"{name}\"" }
   }
@@ -49,4 +72,17 @@ fn parse_network(name: Str, text: Str) -> Network {
   Network.parse(text) catch problem {
     fail Invalid { message: "{name}: \"{text}\" {problem.message}" }
   }
+}
+
+spec fn has_valid_names(name: Str, forwards_to: [Text], written: Description) -> Bool {
+  not name.is_blank()
+    and name != "server"
+    and every receiver in forwards_to { receiver == "server" or written.proxies.has(receiver) }
+}
+
+spec fn is_as_written(proxy: Proxy, name: Str, entry: Entry) -> Bool {
+  proxy.name == name
+    and proxy.forwards_to == entry.forwards_to
+    and proxy.networks.size == entry.addresses.size
+    and every at, text in entry.addresses { network.is_read_from(text, proxy.networks[at]) }
 }
