@@ -1,11 +1,12 @@
 // Reads a sample request as a chain of hops.
-import ./address { Address }
-import ./netip { Netip }
+import ./address { Address, has_valid_zone }
+import ./netip { Ip, Netip }
 
 // One sender in a chain. A malformed one keeps its place, so that the walk can stop there.
 pub type Hop = address(Address) | malformed(List<u8>)
 
 const blank = ascii_set(" \t")
+claim every byte: u8 { blank.has(byte) == (byte == ' ' or byte == '\t') }
 
 // Most chains are shorter than this, and so take one call to Go.
 const first_batch = 8
@@ -17,6 +18,12 @@ const first_batch = 8
 // puts in it can make the line unreadable. Nor can millions of forged hops use up the memory, since
 // they're parsed in batches that double, and only until `is_enough` accepts the hops so far.
 pub fn parse(line: [u8], is_enough: fn([Hop]) -> Bool) -> List<Hop>? {
+  claim (result is none) == is_blank_or_comment(line)
+
+  // **None left out.** The hops are the line's nearest entries, in order.
+  claim if result is some(hops) { hops.size > 0 and are_nearest_hops(line, hops) }
+  claim if result is some(hops) { hops.size == entries(line).size or is_enough(hops) }
+
   request = line.trim_chars(blank)
   if request.is_empty() or request.starts_with("#") { return none }
 
@@ -24,8 +31,16 @@ pub fn parse(line: [u8], is_enough: fn([Hop]) -> Bool) -> List<Hop>? {
   var hops = List<Hop>(), batch: List<List<u8>> = [copy request[..peer_end]]
   var unread = request[peer_end..]
   loop {
+    spec done = hops.size + batch.size
+
+    invariant unread.size <= request.size
+    invariant 1 <= done <= entries(line).size and entries(line)[done..] == header_entries(unread)
+    invariant batch == entries(line)[hops.size..done]
+    invariant are_nearest_hops(line, hops)
+
     comma = unread.find_last(',')
     entry = if comma is some(at) { unread[at + 1..] } else { unread }
+    proof last_entry_is_nearest(unread)
     batch.push(copy entry.trim_chars(blank))
     if comma is none or batch.size >= max(first_batch, hops.size) {
       hops.append(parse_hops(batch))
@@ -42,6 +57,7 @@ pub fn parse(line: [u8], is_enough: fn([Hop]) -> Bool) -> List<Hop>? {
 fn parse_hops(texts: [List<u8>]) -> List<Hop> {
   // No hop is dropped or moved.
   claim result.size == texts.size
+  claim every at, hop in result { is_read_from(texts[at], hop) }
   claim every at, hop in result {
     if hop is :malformed(text) { text == texts[at] }
   }
@@ -54,4 +70,54 @@ fn parse_hops(texts: [List<u8>]) -> List<Hop> {
       Hop.malformed(texts[at])
     }
   })
+}
+
+spec fn is_blank_or_comment(line: [u8]) -> Bool {
+  line.trim_chars(blank).first() is none | some('#')
+}
+
+// A request's entries, nearest first: its peer, and then its header's from the last.
+pub spec fn entries(line: [u8]) -> [[u8]] {
+  request = line.trim_chars(blank)
+  peer_end = request.find_in(blank) else return [request]
+  [request[..peer_end]] + header_entries(request[peer_end..])
+}
+
+spec fn header_entries(header: [u8]) -> [[u8]] {
+  header.parts(',').reversed().map(part => part.trim_chars(blank))
+}
+
+pub spec fn are_nearest_hops(line: [u8], hops: [Hop]) -> Bool {
+  hops.size <= entries(line).size and every at, hop in hops { is_read_from(entries(line)[at], hop) }
+}
+
+// Go was asked about this text, and the hop is what its answer means.
+spec fn is_read_from(text: [u8], hop: Hop) -> Bool {
+  any Netip.parse_hops(texts) returned ips {
+    any at, answer in ips {
+      at < texts.size and texts[at] == text and is_hop(text, answer, hop)
+    }
+  }
+}
+
+spec fn is_hop(text: [u8], answer: Ip?, hop: Hop) -> Bool {
+  match hop {
+    :address(parsed) => answer is some(ip) and Address.of(ip) == parsed
+    :malformed(kept) => kept == text and not (answer is some(ip) and has_valid_zone(ip))
+  }
+}
+
+proof fn last_entry_is_nearest(header: [u8]) {
+  claim match header.find_last(',') {
+    some(at) =>
+      header_entries(header) == [header[at + 1..].trim_chars(blank)] + header_entries(header[..at])
+    none => header_entries(header) == [header.trim_chars(blank)]
+  }
+
+  if header.find_last(',') is some(at) {
+    prove header == header[..at] + [','] + header[at + 1..]
+    parts_join(header[..at], ',', header[at + 1..])
+  } else {
+    parts_one(header, ',')
+  }
 }
