@@ -72,7 +72,7 @@ fn parse_hops(texts: [List<u8>]) -> List<Hop> {
   })
 }
 
-spec fn is_blank_or_comment(line: [u8]) -> Bool {
+pub spec fn is_blank_or_comment(line: [u8]) -> Bool {
   line.trim_chars(blank).first() is none | some('#')
 }
 

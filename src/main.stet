@@ -39,19 +39,34 @@ fn for_each_request(
   var line_number = 0
   io.reader_or_stdin(file?.path()).each_line(line => {
     line_number += 1
-    request =
-      chain.parse(line, hops => all_settings.all(settings => walk.is_settled(settings, hops)))
-    if request is some(hops) { handle(line_number, hops) }
+    if walk.read_hops(line, all_settings) is some(hops) { handle(line_number, hops) }
   })
 }
 
 fn trace_requests(settings: [Proxy], requests: cli.File?) {
+  // Each verdict that's shown is that of the whole line that was just read.
+  claim before report.describe(verdict) {
+    last walk.read_hops(line, _) returned some(hops)
+      and verdict == walk.walk(settings, hops)
+      and walk.stand_for_the_line(settings, hops, line)
+  }
+
   io.with_stdout(add => for_each_request(requests, [copy settings], (line_number, hops) => {
     add("line {line_number}: {report.describe(walk.walk(settings, hops))}\n")
   }))
 }
 
 fn compare_requests(current: [Proxy], proposed: [Proxy], requests: cli.File?) -> Tally {
+  // Each line is read far enough for both settings, and those are the ones that are compared.
+  claim before Tally.compare(_, first, second, compared) {
+    first == current
+      and second == proposed
+      and last walk.read_hops(line, _) returned some(hops)
+      and compared == hops
+      and walk.stand_for_the_line(current, hops, line)
+      and walk.stand_for_the_line(proposed, hops, line)
+  }
+
   var tally = Tally.new()
   io.with_stdout(add => {
     for_each_request(requests, [copy current, copy proposed], (line_number, hops) => {

@@ -55,8 +55,38 @@ pub fn walk(proxies: [Proxy], hops: [Hop]) -> Verdict {
   Verdict { route, stop: :end_of_chain }
 }
 
+// Reads a line's hops at least as far as a walk would go under any of the settings. Returns none
+// for a blank line or a comment.
+pub fn read_hops(line: [u8], all_settings: [List<Proxy>]) -> List<Hop>? {
+  claim (result is none) == chain.is_blank_or_comment(line)
+  claim if result is some(hops) { hops.size > 0 and chain.are_nearest_hops(line, hops) }
+  claim if result is some(hops) {
+    every settings in all_settings { stand_for_the_line(settings, hops, line) }
+  }
+
+  request = chain.parse(line, hops => all_settings.all(settings => is_settled(settings, hops)))
+  if request is some(hops) {
+    prove every settings in all_settings { stand_for_the_line(settings, hops, line) } by {
+      whole_or_settled_is_enough(settings, hops, line)
+    }
+  }
+
+  request
+}
+
+// The verdict is the whole line's, whatever the entries that weren't read would have been.
+pub spec fn stand_for_the_line(proxies: [Proxy], hops: [Hop], line: [u8]) -> Bool {
+  every whole: List<Hop> {
+    if whole.size == chain.entries(line).size
+        and hops.is_prefix_of(whole)
+        and walk(proxies, whole) returns verdict {
+      walk(proxies, hops) == verdict
+    }
+  }
+}
+
 // Whether these nearest hops decide the verdict, whatever comes after them.
-pub fn is_settled(proxies: [Proxy], nearest: [Hop]) -> Bool {
+fn is_settled(proxies: [Proxy], nearest: [Hop]) -> Bool {
   walk(proxies, nearest).stop is not :end_of_chain
 }
 
@@ -152,6 +182,22 @@ pub proof fn settled_hops_are_enough(proxies: [Proxy], hops: [Hop], count: Size)
   claim walk(proxies, hops[..count]) == walk(proxies, hops)
 
   nothing_beyond_matters(proxies, hops[..count], hops)
+}
+
+proof fn whole_or_settled_is_enough(proxies: [Proxy], hops: [Hop], line: [u8]) {
+  require hops.size == chain.entries(line).size or is_settled(proxies, hops)
+  claim stand_for_the_line(proxies, hops, line)
+
+  prove every whole: List<Hop> {
+    if whole.size == chain.entries(line).size
+        and hops.is_prefix_of(whole)
+        and walk(proxies, whole) returns verdict {
+      walk(proxies, hops) == verdict
+    }
+  } by {
+    prove whole[..hops.size] == hops
+    if hops.size < whole.size { settled_hops_are_enough(proxies, whole, hops.size) }
+  }
 }
 
 proof fn routes_agree(
