@@ -67,6 +67,18 @@ fn compare_requests(current: [Proxy], proposed: [Proxy], requests: cli.File?) ->
       and walk.stand_for_the_line(proposed, hops, line)
   }
 
+  // Every request is compared, and as many changes are shown as are counted.
+  claim if succeeds {
+    result.requests == walk.read_hops.calls.count(call => call.result is some(some(_)))
+  }
+
+  claim if succeeds { result.changed == report.describe_change.calls.size }
+  claim before report.describe_change(shown) {
+    last Tally.compare returned some(change) and shown == change
+  }
+
+  claim before report.summarize(shown) { shown.requests == Tally.compare.calls.size }
+
   var tally = Tally.new()
   io.with_stdout(add => {
     for_each_request(requests, [copy current, copy proposed], (line_number, hops) => {
@@ -82,6 +94,12 @@ fn compare_requests(current: [Proxy], proposed: [Proxy], requests: cli.File?) ->
 }
 
 fn run(command: Command) -> u8 {
+  claim if succeeds {
+    every compare_requests returned tally {
+      result == (if tally.changed == 0 { 0 } else { 1 })
+    }
+  }
+
   match command {
     :trace(settings, requests) => {
       trace_requests(read_proxies(settings), requests)
