@@ -5,11 +5,14 @@ const current: [u8] = embed "../examples/current.json"
 const proposed: [u8] = embed "../examples/proposed.json"
 const requests: [u8] = embed "../examples/requests.txt"
 
+const mesh: [u8] =
+  `{"proxies": {"mesh": {"addresses": ["10.0.0.0/8"], "forwards_to": ["mesh", "server"]}}}`
+
 fn with_tool(scene: fn()) {
   scenarios.run(
     main,
     autostart: false,
-    files: [("current", current), ("proposed", proposed), ("requests", requests)],
+    files: [("current", current), ("proposed", proposed), ("mesh", mesh), ("requests", requests)],
     scene,
   )
 }
@@ -83,10 +86,8 @@ test "a file in the wrong format doesn't look like an all-clear" with scenarios 
 }
 
 test "a long chain is read as far as either of the settings needs" with scenarios {
-  mesh = `{"proxies": {"mesh": {"addresses": ["10.0.0.0/8"], "forwards_to": ["mesh", "server"]}}}`
   input = "10.0.1.5 1.1.1.1, 203.0.113.9" + ", 10.0.0.1".repeat(each(1, 6, 7, 8, 15, 100))
   with_tool(() => {
-    write_file("mesh", mesh)
     expect run_command("trace mesh", input: input).stdout.starts_with("line 1: 203.0.113.9 (")
     expect run_command("diff current mesh", input: input).stdout.lines()[0]
       == "line 1: 10.0.0.1 -> 203.0.113.9"
@@ -113,13 +114,77 @@ test "a malformed hop can't reach the terminal as it is" with scenarios {
   })
 }
 
-test "no bytes beyond the first untrusted hop change the output" (forged: List<u8>) with scenarios {
-  // A line feed would begin another request, and HTTP doesn't allow one in a header.
-  one_line = forged.filter(byte => byte != '\n')
+// Arbitrary bytes seldom spell an address, so a forgery may hold real ones too.
+type Forgery = bytes(List<u8>) | comma | cdn | balancer | mesh | stranger
+
+fn forged_header(pieces: [Forgery]) -> List<u8> {
+  pieces.flat_map(piece => match piece {
+    // A line feed would begin another request, and HTTP doesn't allow one in a header.
+    :bytes(bytes) => bytes.filter(byte => byte != '\n')
+    :comma => concat([","])
+    :cdn => concat([",198.51.100.7"])
+    :balancer => concat([",10.0.1.5"])
+    :mesh => concat([",::ffff:10.0.0.1"])
+    :stranger => concat([",1.1.1.1"])
+  })
+}
+
+test "no bytes beyond the first untrusted hop change the output" (pieces: List<Forgery>)
+    with scenarios {
+  // Under each of the settings, the walk stops at the header's first entry or sooner.
+  headers: List<Text> = [
+    "203.0.113.9, 198.51.100.7",
+    "203.0.113.9, 198.51.100.200",
+    "203.0.113.9, 10.0.1.6",
+    "junk, 198.51.100.7",
+    "203.0.113.9" + ", 10.0.0.1".repeat(6),  // The stranger ends the first batch.
+    "203.0.113.9" + ", 10.0.0.1".repeat(7),
+    "junk" + ", 10.0.0.1".repeat(20),
+  ]
+
+  forged = forged_header(pieces)
+  var honest_input = List<u8>(), forged_input = List<u8>()
+  for header in headers {
+    honest_input.extend("10.0.1.5 {header}\n")
+    forged_input.extend(concat(["10.0.1.5 ", forged, ",{header}\n"]))
+  }
+
+  // After an untrusted peer, the whole header is forged.
+  for peer in ["203.0.113.9", "junk"] {
+    honest_input.extend("{peer}\n")
+    forged_input.extend(concat(["{peer} ", forged, "\n"]))
+  }
+
   with_tool(() => {
-    for rest in ["203.0.113.9, 198.51.100.7", "10.0.1.6", "junk, 198.51.100.7"] {
-      expect run_command("trace current", input: concat(["10.0.1.5 ", one_line, ",", rest]))
-        == run_command("trace current", input: "10.0.1.5 {rest}")
+    for (command, exit_code) in [
+      ("trace current", 0),
+      ("trace mesh", 0),
+      ("diff current current", 0),
+      ("diff current proposed", 1),
+      ("diff current mesh", 1),
+      ("diff mesh current", 1),
+    ] {
+      honest = run_command(command, input: honest_input)
+      expect honest.exit_code == exit_code
+      expect run_command(command, input: forged_input) == honest
+    }
+  })
+}
+
+// One of the settings may believe more of a header than the other, and so read more of it.
+test "what only one of the settings believes doesn't change the other's verdict" (
+  pieces: List<Forgery>,
+) with scenarios {
+  input = concat(["10.0.1.5 ", forged_header(pieces), ",10.0.1.6"])
+  verdict = "10.0.1.6 (may not forward to balancer); trusted: balancer 10.0.1.5"
+  with_tool(() => {
+    expect run_command("trace current", input: input).stdout == "line 1: {verdict}\n"
+
+    // A verdict is only shown if the clients differ, which the second entry sees to.
+    longer = concat(["10.0.1.5 ", forged_header(pieces), ",203.0.113.9,10.0.1.6"])
+    for (command, side) in [("diff current mesh", "old"), ("diff mesh current", "new")] {
+      compared = run_command(command, input: longer)
+      expect compared.exit_code == 1 and compared.stdout.lines().has("  {side}: {verdict}")
     }
   })
 }
