@@ -212,7 +212,8 @@ test "a reader that goes away ends the tool with 141" with scenarios {
 }
 
 // A model of the whole command, in a world of five machines and three proxies. It calls none of the
-// program's code: it knows each network's members by heart, and tries every route one at a time.
+// program's code: it knows each network's members by heart, and follows every route from the
+// server.
 
 table Machine | plain: Str     | wrapped: Str {
   first       | "10.0.0.1"     | "::ffff:10.0.0.1"
@@ -242,7 +243,11 @@ const server_node = 3
 
 // A hop with no machine is malformed.
 data Sent { machine: Machine?, is_wrapped: Bool }
-data Sample { peer: Machine, header: List<Sent> } where header.size <= 5
+
+// Repeats make a chain long enough for several batches.
+type Count = Int where 1 <= it <= 20
+data Run { sent: Sent, count: Count }
+data Sample { peer: Sent, header: List<Run> } where header.size <= 5
 
 fn World.settings(self) -> Text {
   entries = List.filled_by(3, node => {
@@ -255,74 +260,155 @@ fn World.settings(self) -> Text {
   "\{\"proxies\": \{{entries.join(",")}}}"
 }
 
-fn Sample.line(self) -> Text {
-  entries = @header.map(sent => match sent.machine {
-    some(machine) => if sent.is_wrapped { machine.wrapped } else { machine.plain }
-    none => "junk"
-  })
-
-  "{@peer.plain}\t{entries.join(", ")}\n"
+fn Sent.text(self) -> Text {
+  machine = @machine else return "junk"
+  if @is_wrapped { machine.wrapped } else { machine.plain }
 }
 
-// Returns the most hops, from the end of `hops`, that some one route to `receiver` accounts for.
-fn World.longest_route(self, hops: [Machine?], receiver: Int) -> Int {
-  some(some(machine)) = hops.last() else return 0
-  var longest = 0
+fn Sample.entries(self) -> List<Sent> { @header.flat_map(run => List.filled(run.count, run.sent)) }
+
+fn Sample.line(self) -> Text {
+  "{@peer.text()}\t{@entries().map(sent => sent.text()).join(", ")}\n"
+}
+
+fn Sample.in_form(self, is_wrapped: Bool) -> Sample {
+  Sample {
+    peer: Sent { ..@peer, is_wrapped },
+    header: @header.map(run => Run { ..run, sent: Sent { ..run.sent, is_wrapped } }),
+  }
+}
+
+// Adds each `(hop, node)` that's on some route to `receiver`, from hop `at` on. The peer is hop 0.
+fn World.follow(self, hops: [Machine?], at: Int, receiver: Int, edit reached: Set<(Int, Int)>) {
+  some(some(machine)) = hops.get(at) else return
   for node in 0..3 {
-    if is_member(machine, @ranges[node]) and @links[node][receiver] {
-      longest = max(longest, 1 + @longest_route(hops[..hops.size - 1], node))
+    if is_member(machine, @ranges[node])
+        and @links[node][receiver]
+        and not reached.has((at, node)) {
+      reached.add((at, node))
+      @follow(hops, at + 1, node, edit reached)
+    }
+  }
+}
+
+data Expected { client: Text, line: Text }
+
+fn World.expected(self, sample: Sample) -> Expected {
+  hops = (sample.entries() + [sample.peer]).reversed().map(sent => sent.machine)
+  var reached = Set<(Int, Int)>(), route = List<Text>(), receiver: Text = "server"
+  @follow(hops, 0, server_node, edit reached)
+  for at, hop in hops {
+    nodes = [0, 1, 2].filter(node => reached.has((at, node)))
+    if hop is some(machine) and not nodes.is_empty() {
+      receiver = nodes.map(node => copy node_names[node]).join("|")
+      route.insert(0, "{receiver} {machine.plain}")
     }
   }
 
-  longest
+  found = hops[min(route.size, hops.size - 1)]
+  client: Text = found?.plain else "unknown"
+  reason: Text = match found {
+    none => `malformed hop "junk"`
+    some(_) if route.size == hops.size => "end of chain"
+    some(machine) if @ranges.any(range => is_member(machine, range)) =>
+      "may not forward to {receiver}"
+    some(_) => "not a proxy"
+  }
+
+  trusted: Text = if route.is_empty() { "none" } else { route.join(" > ") }
+  Expected { client, line: "{client} ({reason}); trusted: {trusted}" }
 }
 
-fn World.client(self, sample: Sample) -> Text {
-  var hops = sample.header.map(sent => sent.machine)
-  hops.push(sample.peer)
-  trusted = @longest_route(hops, server_node)
-  found = if trusted == hops.size { hops[0] } else { hops[hops.size - 1 - trusted] }
-  if found is some(machine) { machine.plain } else { "unknown" }
-}
-
-test "both commands agree with the model" (before: World, after: World, samples: List<Sample>)
-    with scenarios {
-  var clients = List<Text>(), changes = List<Text>()
+// Compares all that both commands print, and their exit codes.
+fn expect_as_modeled(before: World, after: World, samples: [Sample]) {
+  var traced = "", compared = "", changed = 0, unknown = 0
   for index, sample in samples {
-    (was, now) = (before.client(sample), after.client(sample))
-    clients.push("line {index + 1}: {was}")
-    if was != now { changes.push("line {index + 1}: {was} -> {now}") }
+    (was, now) = (before.expected(sample), after.expected(sample))
+    traced.add("line {index + 1}: {was.line}\n")
+    if was.client != now.client {
+      changed += 1
+      compared.add("line {index + 1}: {was.client} -> {now.client}\n")
+      compared.add("  old: {was.line}\n  new: {now.line}\n")
+    } else if was.client == "unknown" {
+      unknown += 1
+    }
+  }
+
+  compared.add("{changed} of {samples.size.with_noun("request")} would be attributed differently")
+  if unknown > 0 {
+    compared.add("; {unknown} would still have an unknown client")
   }
 
   with_tool(() => {
     write_file("before", before.settings())
     write_file("after", after.settings())
     input = samples.map(sample => sample.line()).join("")
-    traced = run_command("trace before", input: input)
-    expect traced.exit_code == 0
-    expect traced.stdout.lines().map(line => copy line.cut_text(" (").0) == clients
-
-    compared = run_command("diff before after", input: input)
-    expect compared.stdout.lines().filter(line => line.starts_with("line")).join("\n")
-      == changes.join("\n")
-    expect compared.exit_code == (if changes.is_empty() { 0 } else { 1 })
+    expect run_command("trace before", input: input) == CommandResult { stdout: traced }
+    expect run_command("diff before after", input: input)
+      == CommandResult { exit_code: if changed == 0 { 0 } else { 1 }, stdout: "{compared}\n" }
   })
+}
+
+test "both commands agree with the model" (before: World, after: World, samples: List<Sample>)
+    with scenarios {
+  expect_as_modeled(before, after, samples)
+}
+
+// A generated world seldom trusts a long chain. In this one, a and b take turns for as long as the
+// chain lasts, and c may be anywhere.
+const looped = World {
+  ranges: [:private, :private, :only_first],
+  links: [[false, true, false, true], [true, false, true, false], [true, true, true, true]],
+  is_wrapped: false,
+}
+
+test "they agree wherever in a batch the walk stops, and however it does" with scenarios {
+  peer = Sent { machine: :second, is_wrapped: true }
+  forged = Run { sent: peer, count: 3 }
+  var samples = List<Sample>()
+  for length in 2..=36 {
+    trusted: List<Run> = [
+      Run { sent: Sent { machine: :first, is_wrapped: false }, count: length / 2 },
+      Run { sent: peer, count: length - length / 2 },
+    ]
+
+    samples.push(Sample { peer, header: trusted })
+    for machine in [some(Machine.stranger), some(:link_local), none] {
+      stop = Run { sent: Sent { machine, is_wrapped: true }, count: 1 }
+      samples.push(Sample { peer, header: [forged, stop] + trusted })
+    }
+  }
+
+  // In `off_route`, c is a proxy that's never in its place. `short` trusts two hops at most.
+  off_route = World {
+    ranges: [:private, :private, :link],
+    links: [[true, true, false, true], [true, false, false, false], [false; 4]],
+    is_wrapped: true,
+  }
+
+  short = World {
+    ..looped,
+    links: [[false, false, false, true], [true, false, false, false], [false; 4]],
+  }
+
+  for (before, after) in [(looped, short), (short, looped), (off_route, looped)] {
+    expect_as_modeled(before, after, samples)
+  }
 }
 
 test "wrapping the hops and the networks doesn't change a byte of the output" (
   world: World,
+  other: World,
   samples: List<Sample>,
 ) with scenarios {
   with_tool(() => {
     outputs = [false, true].map(is_wrapped => {
       write_file("world", World { ..world, is_wrapped: world.is_wrapped != is_wrapped }.settings())
-      lines = samples.map(sample => {
-        Sample { ..sample, header: sample.header.map(sent => Sent { ..sent, is_wrapped }) }.line()
-      })
-
-      run_command("trace world", input: lines.join(""))
+      write_file("other", World { ..other, is_wrapped: other.is_wrapped != is_wrapped }.settings())
+      input = samples.map(sample => sample.in_form(is_wrapped).line()).join("")
+      (run_command("trace world", input: input), run_command("diff world other", input: input))
     })
 
-    expect outputs[0].exit_code == 0 and outputs[0] == outputs[1]
+    expect outputs[0].0.exit_code == 0 and outputs[0] == outputs[1]
   })
 }
