@@ -20,6 +20,13 @@ test "$(tail -n 1 out)" = '128,000 of 256,000 requests would be attributed diffe
 { printf '10.0.0.1 '; head -c 50000000 /dev/zero | tr '\0' ,; echo 203.0.113.9; } > forged
 "$PROGRAM" trace mesh.json forged > out
 test "$(cat out)" = 'line 1: 203.0.113.9 (not a proxy); trusted: mesh 10.0.0.1'
+"$PROGRAM" diff mesh.json narrow.json forged > out
+test "$(cat out)" = '0 of 1 request would be attributed differently'
+
+# One huge forged entry is in the same batch as the real ones, so Go does get it.
+{ printf '10.0.0.1 fe80::1%%'; head -c 50000000 /dev/zero | tr '\0' a; echo ,203.0.113.9; } > forged
+"$PROGRAM" trace mesh.json forged > out
+test "$(cat out)" = 'line 1: 203.0.113.9 (not a proxy); trusted: mesh 10.0.0.1'
 
 awk 'BEGIN { printf "10.0.0.1 203.0.113.9"; for (i = 0; i < 1000000; i++) printf ",10.0.0.2" }' > long
 "$PROGRAM" trace mesh.json long > out
