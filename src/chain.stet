@@ -33,7 +33,7 @@ pub fn parse(line: [u8], is_enough: fn([Hop]) -> Bool) -> List<Hop>? {
   loop {
     spec done = hops.size + batch.size
 
-    invariant unread.size <= request.size
+    // The entries are the hops, then the batch, and then those that are unread.
     invariant 1 <= done <= entries(line).size and entries(line)[done..] == header_entries(unread)
     invariant batch == entries(line)[hops.size..done]
     invariant are_nearest_hops(line, hops)
@@ -107,6 +107,7 @@ spec fn is_hop(text: [u8], answer: Ip?, hop: Hop) -> Bool {
   }
 }
 
+// Taking the text after the last comma, as `parse` does, leaves the header's other entries.
 proof fn last_entry_is_nearest(header: [u8]) {
   claim match header.find_last(',') {
     some(at) =>
@@ -114,12 +115,7 @@ proof fn last_entry_is_nearest(header: [u8]) {
     none => header_entries(header) == [header.trim_chars(blank)]
   }
 
-  if header.find_last(',') is some(at) {
-    prove header == header[..at] + [','] + header[at + 1..]
-    parts_join(header[..at], ',', header[at + 1..])
-  } else {
-    parts_one(header, ',')
-  }
+  if header.find_last(',') is some(at) { prove header == header[..at] + [','] + header[at + 1..] }
 }
 
 // The peer is the nearest entry, whatever the header is.
@@ -148,7 +144,6 @@ pub proof fn forgery_moves_no_entry(peer: [u8], forged: [u8], appended: [u8]) {
   prove (peer + header).find_in(blank) == peer.size
   parts_join([' '] + forged, ',', kept)
   reversed_join(([' '] + forged).parts(','), kept.parts(','))
-  prove entries(line) == [peer] + header_entries(header)
 }
 
 spec fn is_peer(text: [u8]) -> Bool {

@@ -195,7 +195,6 @@ proof fn whole_or_settled_is_enough(proxies: [Proxy], hops: [Hop], line: [u8]) {
       walk(proxies, hops) == verdict
     }
   } by {
-    prove whole[..hops.size] == hops
     if hops.size < whole.size { settled_hops_are_enough(proxies, whole, hops.size) }
   }
 }

@@ -38,6 +38,6 @@ proof fn contains_is_a_range(net: Net, address: Address) {
 // An aligned block of up to 2^32 addresses doesn't cross either end of the wrapped IPv4 addresses.
 proof fn small_blocks_keep_to_a_family(first: Int, bits: Int) {
   require first >= 0, 0 <= bits <= 32, first % (1 << bits) == 0
-  claim if first < 0xffff_0000_0000 { first + (1 << bits) <= 0xffff_0000_0000 } by { cases bits }
-  claim if first < 1 << 48 { first + (1 << bits) <= 1 << 48 } by { cases bits }
+  claim if first < 0xffff_0000_0000 { first + (1 << bits) <= 0xffff_0000_0000 }
+  claim if first < 1 << 48 { first + (1 << bits) <= 1 << 48 }
 }
