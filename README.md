@@ -63,21 +63,52 @@ NOTES.md has the finer rules.
 
 ## What's proved
 
-For any settings and any chain, once they've been parsed:
+The proofs don't see into Go. They take its answer for a text as given, whatever that is.
 
+**Reading a request**
+- A line's hops are its entries, nearest first, with none skipped, repeated or moved. Each is the
+  address that Go found in that entry, or is malformed if Go found none or its zone isn't allowed.
+- Reading stops early only if the rest of the line couldn't change the verdict. In `diff`, that holds
+  for both settings.
+- No bytes at the start of a header can change or move the peer, or the entries after a later comma.
+  This is stated for a line that begins with the peer and a space. Tabs there are only tested.
+- An address keeps the bits and the zone that Go found, and its plain and wrapped IPv4 forms become
+  the same value.
+
+**Reading settings,** from what the JSON reader and Go give
+- Settings that are accepted hold exactly the proxies, networks and links that were written, in order.
+- They're refused exactly when the JSON reader refuses them, a proxy's name is blank or `server`, a
+  link names neither a proxy nor the server, or a network is unreadable, has a bad zone or has bits
+  set after its length.
+- A network contains exactly the addresses in its range that have its family and its zone. An IPv4
+  network is the same network, or has the same mistake, when it's written wrapped.
+
+**The walk,** for any settings and any hops
 - Changing, adding or removing hops beyond the first untrusted one doesn't change the client, the
   reason or the trusted route.
 - Nothing at or beyond a malformed hop is trusted, or taken for the client.
 - Each trusted hop is a proxy that may forward to its receiver, and the walk stops at the first hop
   that isn't. The reason and the client are as in the table above.
-- A hop's plain and wrapped IPv4 forms become the same value before the walk sees them.
+
+**Comparing**
 - A comparison picks out and counts a request exactly when its client differs.
+- It counts a request as unknown exactly when it has no client under either settings. That includes
+  every request whose peer is malformed.
+- A `diff` that finishes has made one comparison for each request that it read. It exits with 1 if it
+  counted a change, and otherwise with 0.
 
 ## What's only tested
 
-Go's parsing, splitting a line into hops, reading and refusing settings, whether a network contains
-an address (including networks written in wrapped form), and printing. Generated tests compare both
-commands with a separate model, forge headers from arbitrary bytes, and swap plain forms for wrapped
-ones. That Go gives one answer for each hop is checked on every call.
+- Go's parsing of addresses, ports and networks, and that a text gets the same answer whatever else is
+  in its batch. That Go gives one answer for each text is checked on every call.
+- That the JSON reader refuses a missing, unknown or repeated field, or a repeated proxy.
+- Splitting the input into lines, numbering them, and which file on the command line is which.
+- Wording and printing the verdicts and the counts, and that `trace` prints one for every request.
+- That nothing panics or runs out of memory. The proofs are about the calls that finish.
 
-A million requests take about 5 seconds and 13 MB.
+Generated tests compare all that both commands print with a separate model, on chains of up to 101
+hops. Others forge headers from arbitrary bytes against both commands, swap plain forms for wrapped
+ones, and put a mistake anywhere among good settings.
+
+A million requests take about 5 seconds and 13 MB. Each line is held whole in memory, and one huge
+entry among those that are parsed takes about four times its size.
