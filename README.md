@@ -102,7 +102,8 @@ The proofs don't see into Go. They take its answer for a text as given, whatever
 - Go's parsing of addresses, ports and networks, and that a text gets the same answer whatever else is
   in its batch. That Go gives one answer for each text is checked on every call.
 - That the JSON reader refuses a missing, unknown or repeated field, or a repeated proxy.
-- Splitting the input into lines, numbering them, and which file on the command line is which.
+- Splitting the input into lines and numbering them, which file on the command line is which, and
+  passing the exit code on from `main`.
 - Wording and printing the verdicts and the counts, and that `trace` prints one for every request.
 - That nothing panics or runs out of memory. The proofs are about the calls that finish.
 
