@@ -105,6 +105,14 @@ test "lines may end in CR LF, or in nothing" with scenarios {
   })
 }
 
+test "a header can't stand in for a missing peer" with scenarios {
+  line = each(" ", "\t") + each("10.0.1.5 203.0.113.9", "203.0.113.9", "# not a comment")
+  with_tool(() => {
+    expect run_command("trace current", input: line).stdout
+      == printed([`line 1: unknown (malformed hop ""); trusted: none`])
+  })
+}
+
 test "a malformed hop can't reach the terminal as it is" with scenarios {
   with_tool(() => {
     input = concat(["10.0.1.5 \x1b[2J\r\"\u{202e}\u{9b}", [0xff]])
