@@ -118,34 +118,33 @@ proof fn last_entry_is_nearest(header: [u8]) {
   if header.find_last(',') is some(at) { prove header == header[..at] + [','] + header[at + 1..] }
 }
 
-// The peer is the nearest entry, whatever the header is.
-pub proof fn no_header_moves_the_peer(peer: [u8], header: [u8]) {
-  require is_peer(peer)
+// The peer is the nearest entry, whatever the header is, and even if the log left it empty.
+pub proof fn no_header_moves_the_peer(peer: [u8], separator: u8, header: [u8]) {
+  require is_peer(peer), blank.has(separator)
 
-  spec line = peer + [' '] + header
-  claim not is_blank_or_comment(line) and entries(line)[0] == peer
-
-  request = line.trim_chars(blank)
-  prove peer.is_prefix_of(request) and request.is_prefix_of(line)
+  spec line = peer + [separator] + header
+  claim is_blank_or_comment(line) == (peer.size == 0 and every byte in header { blank.has(byte) })
+  claim if not is_blank_or_comment(line) { entries(line)[0] == peer }
 }
 
 // **No reach.** Whatever bytes come at the start of a header, they can't change or move the peer,
 // or the entries that proxies appended after a comma. Nor can they make the line a comment.
-pub proof fn forgery_moves_no_entry(peer: [u8], forged: [u8], appended: [u8]) {
-  require is_peer(peer)
+pub proof fn forgery_moves_no_entry(peer: [u8], separator: u8, forged: [u8], appended: [u8]) {
+  require is_peer(peer), blank.has(separator)
 
-  spec line = peer + [' '] + forged + [','] + appended
+  spec line = peer + [separator] + forged + [','] + appended
   claim not is_blank_or_comment(line)
   claim ([peer] + header_entries(appended.trim_end_chars(blank))).is_prefix_of(entries(line))
 
   kept = appended.trim_end_chars(blank)
-  header = [' '] + forged + [','] + kept
+  header = [separator] + forged + [','] + kept
   prove line.trim_chars(blank) == peer + header
   prove (peer + header).find_in(blank) == peer.size
-  parts_join([' '] + forged, ',', kept)
-  reversed_join(([' '] + forged).parts(','), kept.parts(','))
+  parts_join([separator] + forged, ',', kept)
+  reversed_join(([separator] + forged).parts(','), kept.parts(','))
 }
 
+// Anything that a log may have in the peer's field, including nothing.
 spec fn is_peer(text: [u8]) -> Bool {
-  text.size > 0 and text[0] != '#' and every byte in text { not blank.has(byte) }
+  text.first() is not some('#') and every byte in text { not blank.has(byte) }
 }
