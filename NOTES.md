@@ -24,7 +24,8 @@
 
 - An empty entry in a header, as in `a,,b` or after a final comma, is a malformed hop. So are `unknown`
   and the `-` that some logs write for a missing header. A header that's all blank counts as none.
-- A malformed peer is a malformed hop, and not an error. The run goes on.
+- A malformed peer is a malformed hop, and not an error. The run goes on. An empty peer is malformed
+  too, unless the whole line is blank.
 - A port has to be from 0 to 65535, and is then ignored. IPv6 needs brackets to have one, even if it
   wraps IPv4. Plain IPv4 can't be in brackets, or have leading zeros.
 - Only `::ffff:a.b.c.d` wraps IPv4. NAT64, 6to4 and `::a.b.c.d` addresses are IPv6.

@@ -46,7 +46,8 @@ settings or a file that can't be read, and otherwise with 0.
 
 **Requests** come from a file or from standard input, one on each line: the peer's address, a space
 or a tab, and the X-Forwarded-For header as it arrived, if there was one. Join repeated headers with
-commas. Blank lines, and lines that begin with `#`, are skipped. A hop may be written as `192.0.2.1`,
+commas. Blank lines, and lines that begin with `#`, are skipped. Don't indent a line: one that begins
+with a space or a tab has an empty peer, so its client is unknown. A hop may be written as `192.0.2.1`,
 `192.0.2.1:80`, `::ffff:192.0.2.1`, `fe80::1%eth0`, `[2001:db8::1]` or `[2001:db8::1]:80`.
 
 **Proxy settings** are JSON. `server` is the machine that recorded the requests. An address may be
@@ -71,7 +72,7 @@ The proofs don't see into Go. They take its answer for a text as given, whatever
 - Reading stops early only if the rest of the line couldn't change the verdict. In `diff`, that holds
   for both settings.
 - No bytes at the start of a header can change or move the peer, or the entries after a later comma.
-  This is stated for a line that begins with the peer and a space. Tabs there are only tested.
+  That holds even if the peer is empty.
 - An address keeps the bits and the zone that Go found, and its plain and wrapped IPv4 forms become
   the same value.
 

@@ -24,7 +24,8 @@ pub fn parse(line: [u8], is_enough: fn([Hop]) -> Bool) -> List<Hop>? {
   claim if result is some(hops) { hops.size > 0 and are_nearest_hops(line, hops) }
   claim if result is some(hops) { hops.size == entries(line).size or is_enough(hops) }
 
-  request = line.trim_chars(blank)
+  // A line that begins with a blank has an empty peer. Trimming it would let the header name one.
+  request = line.trim_end_chars(blank)
   if request.is_empty() or request.starts_with("#") { return none }
 
   peer_end = request.find_in(blank) else return parse_hops([copy request])
@@ -73,12 +74,12 @@ fn parse_hops(texts: [List<u8>]) -> List<Hop> {
 }
 
 pub spec fn is_blank_or_comment(line: [u8]) -> Bool {
-  line.trim_chars(blank).first() is none | some('#')
+  line.trim_end_chars(blank).first() is none | some('#')
 }
 
 // A request's entries, nearest first: its peer, and then its header's from the last.
 pub spec fn entries(line: [u8]) -> [[u8]] {
-  request = line.trim_chars(blank)
+  request = line.trim_end_chars(blank)
   peer_end = request.find_in(blank) else return [request]
   [request[..peer_end]] + header_entries(request[peer_end..])
 }
@@ -138,7 +139,7 @@ pub proof fn forgery_moves_no_entry(peer: [u8], separator: u8, forged: [u8], app
 
   kept = appended.trim_end_chars(blank)
   header = [separator] + forged + [','] + kept
-  prove line.trim_chars(blank) == peer + header
+  prove line.trim_end_chars(blank) == peer + header
   prove (peer + header).find_in(blank) == peer.size
   parts_join([separator] + forged, ',', kept)
   reversed_join(([separator] + forged).parts(','), kept.parts(','))

@@ -11,13 +11,18 @@ fn shown(line: [u8]) -> Text? {
 
 test "the peer comes first, and then the header from its end" {
   expect shown("10.0.0.3:443 10.0.0.1, ::ffff:10.0.0.2") == "10.0.0.3 10.0.0.2 10.0.0.1"
-  expect shown(" \t10.0.0.3\t10.0.0.1 ,\t10.0.0.2 ") == "10.0.0.3 10.0.0.2 10.0.0.1"
+  expect shown("10.0.0.3\t10.0.0.1 ,\t10.0.0.2 ") == "10.0.0.3 10.0.0.2 10.0.0.1"
 }
 
 test "a request needn't have a header" { expect shown(each("::1", "::1 \t")) == "::1" }
 
 test "blank lines and comments aren't requests" {
-  expect shown(each("", " \t", "# 10.0.0.1", "  #")) is none
+  expect shown(each("", " \t", "# 10.0.0.1", "#")) is none
+}
+
+test "a line that begins with a blank has an empty peer" {
+  expect shown(" \t10.0.0.3\t10.0.0.1 ,\t10.0.0.2 ") == "<> 10.0.0.2 <10.0.0.3\t10.0.0.1>"
+  expect shown("  #") == "<> <#>"
 }
 
 test "a header can't start a comment" { expect shown("::1 # a, ::2") == "::1 ::2 <# a>" }

@@ -163,6 +163,10 @@ test "no bytes beyond the first untrusted hop change the output" (pieces: List<F
     forged_input.extend(concat(["{peer} ", forged, "\n"]))
   }
 
+  // So it is after an empty peer. The comma keeps the line from being blank.
+  honest_input.extend("\t,\n")
+  forged_input.extend(concat(["\t", forged, ",\n"]))
+
   with_tool(() => {
     for (command, exit_code) in [
       ("trace current", 0),
