@@ -57,3 +57,9 @@ test "parsing ends with the first batch that's enough" {
   all = parse(numbered_line(200), _ => false) else panic("it's a request")
   expect parse(numbered_line(200), hops => hops.size > 16) == copy all[..32]
 }
+
+test "a huge entry beyond the hops that are needed isn't given to Go" {
+  line = "10.0.1.5 1:" + "\x01".repeat(100_000) + ", 203.0.113.9"
+  _ = parse(line, hops => hops.size >= 2)
+  expect Netip.parse_hops.calls.flat_map(call => call.args.texts).map(text => text.size) == [8, 11]
+}
