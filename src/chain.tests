@@ -63,3 +63,25 @@ test "a huge entry beyond the hops that are needed isn't given to Go" {
   _ = parse(line, hops => hops.size >= 2)
   expect Netip.parse_hops.calls.flat_map(call => call.args.texts).map(text => text.size) == [8, 11]
 }
+
+type Length = Int where 0 <= it <= 1000
+type Count = Int where 1 <= it <= 40
+data Run { length: Length, count: Count }
+type Runs = List<Run> where it.size <= 6
+
+// Too much in a batch would let a forgery use up the memory. Too little would make a long route
+// slow, since it's walked again after each batch.
+test "the work depends on the hops that are needed, and not on what's beyond" (
+  needed: Runs,
+  forged: Runs,
+) {
+  near = needed.flat_map(run => List.filled(run.count, "n".repeat(run.length)))
+  far = forged.flat_map(run => List.filled(run.count, "f".repeat(run.length)))
+  _ = parse("::1 " + (far + near).join(","), hops => hops.size > near.size)
+
+  // Each entry is counted with its separator, so that empty ones aren't free.
+  needed_bytes = "::1 ".size + near.sum(text => text.size + 1)
+  batches = Netip.parse_hops.calls.map(call => call.args.texts.sum(text => text.size + 1))
+  expect batches.sum() <= max(256, 3 * needed_bytes)
+  expect (1 << (batches.size / 2)) <= needed_bytes
+}
