@@ -112,5 +112,6 @@ Generated tests compare all that both commands print with a separate model, on c
 hops. Others forge headers from arbitrary bytes against both commands, swap plain forms for wrapped
 ones, and put a mistake anywhere among good settings.
 
-A million requests take about 5 seconds and 13 MB. Each line is held whole in memory, and one huge
-entry among those that are parsed takes about four times its size.
+A million requests take about 5 seconds and 13 MB. Each line is held whole in memory. What's forged
+beyond the hop that stops the walk costs little more than that, but a huge entry that the walk does
+reach can take 50 times its size.

@@ -9,14 +9,15 @@ const blank = ascii_set(" \t")
 claim every byte: u8 { blank.has(byte) == (byte == ' ' or byte == '\t') }
 
 // Most chains are shorter than this, and so take one call to Go.
-const first_batch = 8
+const first_batch_bytes = 128
 
 // Reads a line such as `PEER FIRST, SECOND` as its hops, nearest first: PEER, SECOND, FIRST.
 // Returns none for a blank line or a comment.
 //
 // The header is the whole rest of the line, with no quoting or encoding, so nothing that a stranger
-// puts in it can make the line unreadable. Nor can millions of forged hops use up the memory, since
-// they're parsed in batches that double, and only until `is_enough` accepts the hops so far.
+// puts in it can make the line unreadable. Nor can many or huge forged hops use up the memory.
+// They're parsed in batches that double in bytes, and only until `is_enough` accepts the hops so
+// far. So an entry that's too big for a batch is only parsed once it's known to be needed.
 pub fn parse(line: [u8], is_enough: fn([Hop]) -> Bool) -> List<Hop>? {
   claim (result is none) == is_blank_or_comment(line)
 
@@ -30,7 +31,7 @@ pub fn parse(line: [u8], is_enough: fn([Hop]) -> Bool) -> List<Hop>? {
 
   peer_end = request.find_in(blank) else return parse_hops([copy request])
   var hops = List<Hop>(), batch: List<List<u8>> = [copy request[..peer_end]]
-  var unread = request[peer_end..]
+  var unread = request[peer_end..], max_read_bytes = first_batch_bytes
   loop {
     spec done = hops.size + batch.size
 
@@ -41,17 +42,21 @@ pub fn parse(line: [u8], is_enough: fn([Hop]) -> Bool) -> List<Hop>? {
 
     comma = unread.find_last(',')
     entry = if comma is some(at) { unread[at + 1..] } else { unread }
-    proof last_entry_is_nearest(unread)
-    batch.push(copy entry.trim_chars(blank))
-    if comma is none or batch.size >= max(first_batch, hops.size) {
+    read_bytes = request.size - unread.size
+    if read_bytes + entry.size > max_read_bytes {
       hops.append(parse_hops(batch))
+      if is_enough(hops) { return hops }
       batch.clear()
-      if comma is none or is_enough(hops) { break }
+      max_read_bytes = 2 * read_bytes
     }
 
+    proof last_entry_is_nearest(unread)
+    batch.push(copy entry.trim_chars(blank))
+    if comma is none { break }
     unread = unread[..unread.size - entry.size - 1]
   }
 
+  hops.append(parse_hops(batch))
   hops
 }
 

@@ -55,7 +55,10 @@ test "no hop is lost or repeated where two batches meet" {
 
 test "parsing ends with the first batch that's enough" {
   all = parse(numbered_line(200), _ => false) else panic("it's a request")
-  expect parse(numbered_line(200), hops => hops.size > 16) == copy all[..32]
+
+  // The first two batches end within 128 and 256 bytes.
+  expect parse(numbered_line(200), hops => hops.size > 13) == copy all[..14]
+  expect parse(numbered_line(200), hops => hops.size > 16) == copy all[..26]
 }
 
 test "a huge entry beyond the hops that are needed isn't given to Go" {

@@ -86,7 +86,7 @@ test "a file in the wrong format doesn't look like an all-clear" with scenarios 
 }
 
 test "a long chain is read as far as either of the settings needs" with scenarios {
-  input = "10.0.1.5 1.1.1.1, 203.0.113.9" + ", 10.0.0.1".repeat(each(1, 6, 7, 8, 15, 100))
+  input = "10.0.1.5 1.1.1.1, 203.0.113.9" + ", 10.0.0.1".repeat(each(1, 10, 11, 12, 24, 100))
   with_tool(() => {
     expect run_command("trace mesh", input: input).stdout.starts_with("line 1: 203.0.113.9 (")
     expect run_command("diff current mesh", input: input).stdout.lines()[0]
@@ -145,8 +145,8 @@ test "no bytes beyond the first untrusted hop change the output" (pieces: List<F
     "203.0.113.9, 198.51.100.200",
     "203.0.113.9, 10.0.1.6",
     "junk, 198.51.100.7",
-    "203.0.113.9" + ", 10.0.0.1".repeat(6),  // The stranger ends the first batch.
-    "203.0.113.9" + ", 10.0.0.1".repeat(7),
+    "203.0.113.9" + ", 10.0.0.1".repeat(10),  // The stranger ends the first batch.
+    "203.0.113.9" + ", 10.0.0.1".repeat(11),
     "junk" + ", 10.0.0.1".repeat(20),
   ]
 

@@ -23,10 +23,12 @@ test "$(cat out)" = 'line 1: 203.0.113.9 (not a proxy); trusted: mesh 10.0.0.1'
 "$PROGRAM" diff mesh.json narrow.json forged > out
 test "$(cat out)" = '0 of 1 request would be attributed differently'
 
-# One huge forged entry is in the same batch as the real ones, so Go does get it.
-{ printf '10.0.0.1 fe80::1%%'; head -c 50000000 /dev/zero | tr '\0' a; echo ,203.0.113.9; } > forged
-"$PROGRAM" trace mesh.json forged > out
-test "$(cat out)" = 'line 1: 203.0.113.9 (not a proxy); trusted: mesh 10.0.0.1'
+# One huge forged entry, which is an address with a zone, or has a bad port.
+for start in 'fe80::1%' '1:'; do
+  { printf '10.0.0.1 %s' "$start"; head -c 50000000 /dev/zero | tr '\0' a; echo ,203.0.113.9; } > forged
+  "$PROGRAM" trace mesh.json forged > out
+  test "$(cat out)" = 'line 1: 203.0.113.9 (not a proxy); trusted: mesh 10.0.0.1'
+done
 
 awk 'BEGIN { printf "10.0.0.1 203.0.113.9"; for (i = 0; i < 1000000; i++) printf ",10.0.0.2" }' > long
 "$PROGRAM" trace mesh.json long > out
