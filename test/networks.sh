@@ -1,25 +1,40 @@
 #!/bin/sh
-# Runs the built program, $PROGRAM, with as many networks as a large cloud publishes.
+# Runs the built program, $PROGRAM, with settings as large as a big cloud's, in several shapes.
 set -e
 set -u
 
-# The CDN has the lower half of each of 10,000 blocks.
-awk 'BEGIN {
-  printf "{\"proxies\": {\"cdn\": {\"forwards_to\": [\"server\"], \"addresses\": ["
-  for (i = 0; i < 10000; i++) printf "%s\"11.%d.%d.0/25\"", i ? "," : "", i / 256, i % 256
-  print "]}}}"
-}' > cloud.json
 echo '{"proxies": {}}' > none.json
-awk 'BEGIN {
-  for (i = 0; i < 400000; i++) printf "11.%d.%d.%d 203.0.113.9\n", i % 39, i % 251, i % 2 * 128
-}' > many
 
-# This takes a few seconds, and over a minute if each network is tried in turn.
-code=0
-timeout 30 "$PROGRAM" diff cloud.json cloud.json many > out || code=$?
-test "$code" = 0 || { echo "exit code $code, where 124 means too slow"; exit 1; }
-test "$(cat out)" = '0 of 400,000 requests would be attributed differently'
+# Each run takes a few seconds, and over a minute if every network or link is tried for each hop.
+expect_diff() {
+  code=0
+  timeout 30 "$PROGRAM" diff cloud.json "$1" many > out || code=$?
+  test "$code" = "$2" || { echo "$shape: exit code $code, where 124 means too slow"; exit 1; }
+  test "$(tail -n 1 out)" = "$3 of 400,000 requests would be attributed differently"
+}
 
-timeout 30 "$PROGRAM" diff cloud.json none.json many > out || code=$?
-test "$code" = 1
-test "$(tail -n 1 out)" = '200,000 of 400,000 requests would be attributed differently'
+# Shares 10,000 blocks among $1 proxies, which have the start of each. $2 spells an address from its
+# last three numbers, and the prefix lengths go from $3 to $4. Half of the requests come from a
+# block's first address, and the others from outside its network.
+try_shape() {
+  shape=$*
+  awk -v proxies="$1" -v form="$2" -v shortest="$3" -v longest="$4" 'BEGIN {
+    printf "{\"proxies\": {"
+    for (p = 0; p < proxies; p++) {
+      printf "%s\"p%d\": {\"forwards_to\": [\"p0\", \"server\"], \"addresses\": [", p ? "," : "", p
+      for (i = p; i < 10000; i += proxies) {
+        bits = shortest + i % (longest - shortest + 1)
+        printf "%s\"" form "/%d\"", i == p ? "" : ",", i / 256, i % 256, 0, bits
+      }
+      printf "]}"
+    }
+    print "}}"
+    for (i = 0; i < 400000; i++) printf form " 203.0.113.9\n", i % 39, i % 251, i % 2 * 128 > "many"
+  }' > cloud.json
+  expect_diff cloud.json 0 0
+  expect_diff none.json 1 200,000
+}
+
+try_shape 1 '11.%d.%d.%d' 25 25
+try_shape 1000 '::ffff:11.%d.%d.%d' 121 128
+try_shape 10 'fe80:%x:%x:%x::%%eth0' 57 72
