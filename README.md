@@ -83,6 +83,7 @@ The proofs don't see into Go. They take its answer for a text as given, whatever
   set after its length.
 - A network contains exactly the addresses in its range that have its family and its zone. An IPv4
   network is the same network, or has the same mistake, when it's written wrapped.
+- Looking up an address finds every proxy that has a network containing it, and no other.
 
 **The walk,** for any settings and any hops
 - Changing, adding or removing hops beyond the first untrusted one doesn't change the client, the
@@ -112,6 +113,7 @@ Generated tests compare all that both commands print with a separate model, on c
 hops. Others forge headers from arbitrary bytes against both commands, swap plain forms for wrapped
 ones, and put a mistake anywhere among good settings.
 
-A million requests take about 5 seconds and 13 MB. Each line is held whole in memory. What's forged
+A million requests take about 5 seconds and under 20 MB, even with 10,000 networks in the settings.
+With 1,000 named proxies, they take twice as long. Each line is held whole in memory. What's forged
 beyond the hop that stops the walk costs little more than that, but a huge entry that the walk does
 reach can take 50 times its size.

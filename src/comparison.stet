@@ -1,6 +1,6 @@
 // Finds the requests that new settings would attribute differently.
 import ./chain { Hop }
-import ./proxies { Proxy }
+import ./proxies { Settings }
 import ./walk { Verdict }
 
 pub data Change { before: Verdict, after: Verdict }
@@ -22,7 +22,7 @@ pub fn Tally.new() -> Tally {
 }
 
 // Counts one request, and returns both of its verdicts if its client would change.
-pub fn Tally.compare(edit self, current: [Proxy], proposed: [Proxy], hops: [Hop]) -> Change? {
+pub fn Tally.compare(edit self, current: Settings, proposed: Settings, hops: [Hop]) -> Change? {
   claim (result is none)
     == (walk.walk(current, hops).client() == walk.walk(proposed, hops).client())
   claim if result is some(change) {

@@ -7,7 +7,7 @@ import io
 import system
 import ./chain { Hop }
 import ./comparison { Tally }
-import ./proxies { Proxy }
+import ./proxies { Settings }
 import ./report
 import ./walk
 
@@ -24,16 +24,20 @@ const exit_trouble: u8 = 2
 
 type BadSettings { file: Text, message: Text }
 
-fn read_proxies(file: cli.File) -> List<Proxy> {
+fn read_settings(file: cli.File) -> Settings {
   source = io.read(file.path())
-  proxies.parse(source) catch e { fail BadSettings { file: file.text(), message: e.message } }
+  listed = proxies.parse(source) catch e {
+    fail BadSettings { file: file.text(), message: e.message }
+  }
+
+  Settings.new(listed)
 }
 
 // Passes each request's line number and hops to `handle`, holding only one line at a time. The
 // hops go at least as far as a walk would under any of the settings.
 fn for_each_request(
   file: cli.File?,
-  all_settings: [List<Proxy>],
+  all_settings: [Settings],
   handle: fn(Int, [Hop]) fails io.Error,
 ) {
   var line_number = 0
@@ -43,7 +47,7 @@ fn for_each_request(
   })
 }
 
-fn trace_requests(settings: [Proxy], requests: cli.File?) {
+fn trace_requests(settings: Settings, requests: cli.File?) {
   // Each verdict that's shown is that of the whole line that was just read.
   claim before report.describe(verdict) {
     last walk.read_hops(line, _) returned some(hops)
@@ -56,11 +60,11 @@ fn trace_requests(settings: [Proxy], requests: cli.File?) {
   }))
 }
 
-fn compare_requests(current: [Proxy], proposed: [Proxy], requests: cli.File?) -> Tally {
+fn compare_requests(current: Settings, proposed: Settings, requests: cli.File?) -> Tally {
   // Each line is read far enough for both settings, and those are the ones that are compared.
   claim before Tally.compare(_, first, second, compared) {
-    first == current
-      and second == proposed
+    identical(first, current)
+      and identical(second, proposed)
       and last walk.read_hops(line, _) returned some(hops)
       and compared == hops
       and walk.stand_for_the_line(current, hops, line)
@@ -102,11 +106,11 @@ fn run(command: Command) -> u8 {
 
   match command {
     :trace(settings, requests) => {
-      trace_requests(read_proxies(settings), requests)
+      trace_requests(read_settings(settings), requests)
       0
     }
     :diff(current, proposed, requests) => {
-      tally = compare_requests(read_proxies(current), read_proxies(proposed), requests)
+      tally = compare_requests(read_settings(current), read_settings(proposed), requests)
       if tally.changed > 0 { exit_changed } else { 0 }
     }
   }

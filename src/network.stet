@@ -7,6 +7,7 @@ import ./netip { Netip, Prefix }
 
 // Like an Address, it holds IPv4 in its plain form, and its zone is empty if it has none.
 pub type Network { net: Net, zone: Text }
+  claim @net.prefix_length <= width(@net.first) and addr.is_aligned(@net)
 
 pub table Problem   | message: Str {
   not_a_network     | "isn't an address or a network"
@@ -44,7 +45,8 @@ fn Network.of(prefix: Prefix) -> Network {
   Network { net, zone: first.zone }
 }
 
-// An IPv6 network, even ::/0, never contains an IPv4 address.
+// An IPv6 network, even ::/0, never contains an IPv4 address. The walk asks an Index, which is
+// proved to agree with this.
 pub fn Network.contains(self, address: Address) -> Bool {
   @net.contains_exact(address.ip) and @zone == address.zone
 }
@@ -96,4 +98,65 @@ pub proof fn wrapping_changes_nothing(bits: u32, length: u8) {
   spec wrapped = Prefix { ip: :v6(0, 0xffff_0000_0000 + u64(bits), []), length: length + 96 }
   claim if Network.of(plain) returns network { Network.of(wrapped) == network }
   claim if Network.of(plain) fails problem { Network.of(wrapped) fails problem }
+}
+
+// Finds who has an address, with one lookup for each prefix length, however many networks there
+// are. An owner is a number of the caller's choice. addr.Table does much the same, but isn't
+// proved.
+pub type Index { owners: Map<Network, List<Int>> = Map(), lengths: Set<Int> = Set() }
+  claim every network, _ in @owners { @lengths.has(network.net.prefix_length) }
+
+pub spec fn Index.lists(self, network: Network, owner: Int) -> Bool {
+  @owners.get(network) is some(owners) and owners.has(owner)
+}
+
+pub fn Index.new() -> Index {
+  claim every network: Network, owner: Int { not result.lists(network, owner) }
+
+  Index {}
+}
+
+pub fn Index.add(edit self, added: [Network], new_owner: Int) {
+  claim every network: Network, owner: Int {
+    @lists(network, owner)
+      == ((old self).lists(network, owner) or (added.has(network) and owner == new_owner))
+  }
+
+  for network in added {
+    @lengths.add(network.net.prefix_length)
+    @owners.get_or_insert(network, []).push_unique(new_owner)
+  }
+}
+
+// An owner comes once for each of its networks that contains the address.
+pub fn Index.owners_of(self, address: Address) -> List<Int> {
+  claim every owner: Int {
+    result.has(owner)
+      == any network: Network { @lists(network, owner) and network.contains(address) }
+  }
+
+  var found = List<Int>()
+  for length in @lengths {
+    // The lengths so far have given all of their owners, and no others.
+    invariant every owner: Int {
+      found.has(owner) == any network: Network {
+        @lists(network, owner)
+          and network.contains(address)
+          and not _rest.has(network.net.prefix_length)
+      }
+    }
+
+    prove every network: Network {
+      network.contains(address)
+        == (Net.new(address.ip, network.net.prefix_length) == network.net
+          and network.zone == address.zone)
+    } by {
+      one_network_of_each_length(network, address)
+    }
+
+    net = Net.new(address.ip, length) else continue
+    if @owners.get(Network { net, zone: address.zone }) is some(owners) { found.extend(owners) }
+  }
+
+  found
 }

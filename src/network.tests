@@ -2,7 +2,22 @@ import addr { Addr }
 
 fn contains(network: Str, text: Str) -> Bool {
   ip = Netip.parse_hops([copy text.bytes])[0] else panic("not an address")
-  Network.parse(network).contains(Address.of(ip) else panic("a bad zone"))
+  sender = Address.of(ip) else panic("a bad zone")
+  var index = Index.new()
+  index.add([Network.parse(network)], 0)
+  is_found = index.owners_of(sender).has(0)
+  expect is_found == Network.parse(network).contains(sender)
+  is_found
+}
+
+test "an index finds every owner of nested and repeated networks" {
+  var index = Index.new()
+  for owner, text in ["10.0.0.0/8", "10.0.0.1", "10.0.0.2", "::/0", "::ffff:10.0.0.0/104"] {
+    index.add([Network.parse(text)], owner)
+  }
+
+  sender = Address.of(:v4(0x0a000001)) else panic("it has no zone")
+  expect index.owners_of(sender).sorted() == [0, 1, 4]
 }
 
 test "an IPv4 network has the same edges in every form" {

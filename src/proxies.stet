@@ -1,17 +1,46 @@
 // The description of which proxies may forward to which, and how it's read from JSON.
 import json { Json }
 import ./address { Address }
-import ./network { Network }
+import ./network { Index, Network }
 
 // The name, in `forwards_to`, of the machine that recorded the requests.
 pub const server = "server"
 
 pub data Proxy { name: Text, networks: List<Network>, forwards_to: List<Text> }
 
-pub fn Proxy.has_address(self, address: Address) -> Bool {
-  claim result == any each_network in @networks { each_network.contains(address) }
+pub spec fn Proxy.has_address(self, address: Address) -> Bool {
+  any each_network in @networks { each_network.contains(address) }
+}
 
-  @networks.any(each_network => each_network.contains(address))
+// The proxies, with an index from each network to the positions of those that have it.
+pub type Settings { pub readonly proxies: List<Proxy>, index: Index }
+  claim every listed: Network, at: Int {
+    @index.lists(listed, at) == (0 <= at < @proxies.size and @proxies[at].networks.has(listed))
+  }
+
+pub fn Settings.new(take proxies: List<Proxy>) -> Settings {
+  claim result.proxies == proxies
+
+  var index = Index.new()
+  for at, proxy in proxies {
+    invariant every listed: Network, owner: Int {
+      index.lists(listed, owner) == (0 <= owner < at and proxies[owner].networks.has(listed))
+    }
+
+    index.add(proxy.networks, at)
+  }
+
+  Settings { proxies, index }
+}
+
+// Says of each proxy, in order, whether it has this address.
+pub fn Settings.which_have(self, address: Address) -> List<Bool> {
+  claim result.size == @proxies.size
+  claim every at, proxy in @proxies { result[at] == proxy.has_address(address) }
+
+  var is_owner = List.filled(@proxies.size, false)
+  for owner in @index.owners_of(address) { is_owner[owner] = true }
+  is_owner
 }
 
 pub data Invalid { message: Text }

@@ -1,7 +1,7 @@
 // Walks a chain backward from the server, to find who can be believed. Hops are nearest first.
 import ./address { Address }
 import ./chain { Hop }
-import ./proxies { Proxy, server }
+import ./proxies { Proxy, Settings, server }
 
 // A hop that's trusted, with the names of all the proxies that it may be.
 pub data Trusted { address: Address, names: List<Text> }
@@ -25,23 +25,23 @@ pub fn Verdict.client(self) -> Address? {
   }
 }
 
-pub fn walk(proxies: [Proxy], hops: [Hop]) -> Verdict {
-  claim is_route(proxies, hops, result.route)
-  claim is_stop(proxies, hops, result.route, result.stop)
+pub fn walk(settings: Settings, hops: [Hop]) -> Verdict {
+  claim is_route(settings.proxies, hops, result.route)
+  claim is_stop(settings.proxies, hops, result.route, result.stop)
 
   var route = List<Trusted>(), receivers: List<Text> = [server]
   for at, hop in hops {
     invariant route.size == at and receivers == receivers_of(route, at)
-    invariant is_route(proxies, hops, route)  // Every hop so far has been trusted.
+    invariant is_route(settings.proxies, hops, route)  // Every hop so far has been trusted.
 
     sender = match hop {
       :address(parsed) => parsed
       :malformed(text) => return Verdict { route, stop: :malformed(text) }
     }
 
-    names = senders(proxies, sender, receivers)
+    names = senders(settings, sender, receivers)
     if names.is_empty() {
-      is_proxy = proxies.any(proxy => proxy.has_address(sender))
+      is_proxy = settings.which_have(sender).has(true)
       return Verdict {
         route,
         stop: if is_proxy { :off_route(sender) } else { :not_a_proxy(sender) },
@@ -57,7 +57,7 @@ pub fn walk(proxies: [Proxy], hops: [Hop]) -> Verdict {
 
 // Reads a line's hops at least as far as a walk would go under any of the settings. Returns none
 // for a blank line or a comment.
-pub fn read_hops(line: [u8], all_settings: [List<Proxy>]) -> List<Hop>? {
+pub fn read_hops(line: [u8], all_settings: [Settings]) -> List<Hop>? {
   claim (result is none) == chain.is_blank_or_comment(line)
   claim if result is some(hops) { hops.size > 0 and chain.are_nearest_hops(line, hops) }
   claim if result is some(hops) {
@@ -75,30 +75,34 @@ pub fn read_hops(line: [u8], all_settings: [List<Proxy>]) -> List<Hop>? {
 }
 
 // The verdict is the whole line's, whatever the entries that weren't read would have been.
-pub spec fn stand_for_the_line(proxies: [Proxy], hops: [Hop], line: [u8]) -> Bool {
+pub spec fn stand_for_the_line(settings: Settings, hops: [Hop], line: [u8]) -> Bool {
   every whole: List<Hop> {
     if whole.size == chain.entries(line).size
         and hops.is_prefix_of(whole)
-        and walk(proxies, whole) returns verdict {
-      walk(proxies, hops) == verdict
+        and walk(settings, whole) returns verdict {
+      walk(settings, hops) == verdict
     }
   }
 }
 
 // Whether these nearest hops decide the verdict, whatever comes after them.
-fn is_settled(proxies: [Proxy], nearest: [Hop]) -> Bool {
-  walk(proxies, nearest).stop is not :end_of_chain
+fn is_settled(settings: Settings, nearest: [Hop]) -> Bool {
+  walk(settings, nearest).stop is not :end_of_chain
 }
 
 // Returns the names of the proxies that have this address and may forward to one of the receivers.
-fn senders(proxies: [Proxy], sender: Address, receivers: [Text]) -> List<Text> {
-  claim result == allowed_senders(proxies, sender, receivers)
+fn senders(settings: Settings, sender: Address, receivers: [Text]) -> List<Text> {
+  claim result == allowed_senders(settings.proxies, sender, receivers)
 
-  proxies
-    .filter(
-      proxy => proxy.forwards_to.any(name => receivers.has(name)) and proxy.has_address(sender)
-    )
-    .map(proxy => copy proxy.name)
+  is_owner = settings.which_have(sender)
+  var names = List<Text>()
+  for at, proxy in settings.proxies {
+    if is_owner[at] and proxy.forwards_to.any(name => receivers.has(name)) {
+      names.push(proxy.name)
+    }
+  }
+
+  names
 }
 
 spec fn allowed_senders(proxies: [Proxy], sender: Address, receivers: [Text]) -> [Text] {
@@ -147,11 +151,11 @@ spec fn is_stop(proxies: [Proxy], hops: [Hop], route: [Trusted], stop: Stop) -> 
 
 // The client is the first untrusted hop, or the farthest one if they're all trusted. It's unknown
 // just when that hop is malformed.
-pub proof fn the_client_is_where_trust_ends(proxies: [Proxy], hops: [Hop]) {
+pub proof fn the_client_is_where_trust_ends(settings: Settings, hops: [Hop]) {
   require hops.size > 0
 
-  claim walk(proxies, hops).client()
-    == match hops[min(walk(proxies, hops).route.size, hops.size - 1)] {
+  claim walk(settings, hops).client()
+    == match hops[min(walk(settings, hops).route.size, hops.size - 1)] {
       :address(sender) => some(sender)
       :malformed(_) => none
     }
@@ -159,15 +163,15 @@ pub proof fn the_client_is_where_trust_ends(proxies: [Proxy], hops: [Hop]) {
 
 // **Forgery is futile.** If another chain is the same up to and including the first untrusted hop,
 // it gets the same verdict, whatever is changed, added or removed beyond that.
-pub proof fn nothing_beyond_matters(proxies: [Proxy], hops: [Hop], forged: [Hop]) {
-  require walk(proxies, hops).stop is not :end_of_chain
-  require every at in 0..=walk(proxies, hops).route.size { forged.get(at) == hops.get(at) }
-  claim walk(proxies, forged) == walk(proxies, hops)
+pub proof fn nothing_beyond_matters(settings: Settings, hops: [Hop], forged: [Hop]) {
+  require walk(settings, hops).stop is not :end_of_chain
+  require every at in 0..=walk(settings, hops).route.size { forged.get(at) == hops.get(at) }
+  claim walk(settings, forged) == walk(settings, hops)
 
-  real = walk(proxies, hops)
-  other = walk(proxies, forged)
+  real = walk(settings, hops)
+  other = walk(settings, forged)
   routes_agree(
-    proxies,
+    settings.proxies,
     hops,
     real.route,
     forged,
@@ -177,25 +181,25 @@ pub proof fn nothing_beyond_matters(proxies: [Proxy], hops: [Hop], forged: [Hop]
 }
 
 // So a chain needn't be parsed to its end.
-pub proof fn settled_hops_are_enough(proxies: [Proxy], hops: [Hop], count: Size) {
-  require count <= hops.size and is_settled(proxies, hops[..count])
-  claim walk(proxies, hops[..count]) == walk(proxies, hops)
+pub proof fn settled_hops_are_enough(settings: Settings, hops: [Hop], count: Size) {
+  require count <= hops.size and is_settled(settings, hops[..count])
+  claim walk(settings, hops[..count]) == walk(settings, hops)
 
-  nothing_beyond_matters(proxies, hops[..count], hops)
+  nothing_beyond_matters(settings, hops[..count], hops)
 }
 
-proof fn whole_or_settled_is_enough(proxies: [Proxy], hops: [Hop], line: [u8]) {
-  require hops.size == chain.entries(line).size or is_settled(proxies, hops)
-  claim stand_for_the_line(proxies, hops, line)
+proof fn whole_or_settled_is_enough(settings: Settings, hops: [Hop], line: [u8]) {
+  require hops.size == chain.entries(line).size or is_settled(settings, hops)
+  claim stand_for_the_line(settings, hops, line)
 
   prove every whole: List<Hop> {
     if whole.size == chain.entries(line).size
         and hops.is_prefix_of(whole)
-        and walk(proxies, whole) returns verdict {
-      walk(proxies, hops) == verdict
+        and walk(settings, whole) returns verdict {
+      walk(settings, hops) == verdict
     }
   } by {
-    if hops.size < whole.size { settled_hops_are_enough(proxies, whole, hops.size) }
+    if hops.size < whole.size { settled_hops_are_enough(settings, whole, hops.size) }
   }
 }
 
@@ -216,18 +220,23 @@ proof fn routes_agree(
 }
 
 // **Never skipped.** Nothing at or beyond a malformed hop is trusted, or taken for the client.
-pub proof fn malformed_is_never_skipped(proxies: [Proxy], hops: [Hop], bad: Size) {
+pub proof fn malformed_is_never_skipped(settings: Settings, hops: [Hop], bad: Size) {
   require hops.get(bad) is some(:malformed(_))
-  claim walk(proxies, hops).route.size <= bad
-  claim if walk(proxies, hops).client() is some(client) { hops[..bad].has(:address(client)) }
-  claim if walk(proxies, hops).route.size == bad { walk(proxies, hops).client() is none }
+  claim walk(settings, hops).route.size <= bad
+  claim if walk(settings, hops).client() is some(client) { hops[..bad].has(:address(client)) }
+  claim if walk(settings, hops).route.size == bad { walk(settings, hops).client() is none }
 }
 
 // **No disguise.** A stranger can't shift the blame. If the hops before theirs are trusted, they're
 // the client. That covers one who connects straight to the server.
-pub proof fn a_stranger_is_the_client(proxies: [Proxy], hops: [Hop], at: Size, stranger: Address) {
+pub proof fn a_stranger_is_the_client(
+  settings: Settings,
+  hops: [Hop],
+  at: Size,
+  stranger: Address,
+) {
   require hops.get(at) == :address(stranger)
-  require every proxy in proxies { not proxy.has_address(stranger) }
-  claim walk(proxies, hops).route.size <= at
-  claim if walk(proxies, hops).route.size == at { walk(proxies, hops).client() == stranger }
+  require every proxy in settings.proxies { not proxy.has_address(stranger) }
+  claim walk(settings, hops).route.size <= at
+  claim if walk(settings, hops).route.size == at { walk(settings, hops).client() == stranger }
 }

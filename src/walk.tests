@@ -1,5 +1,4 @@
 import ./chain
-import ./proxies as settings
 
 const three_tiers = `
   {"proxies": {
@@ -11,7 +10,8 @@ const three_tiers = `
 
 // Gives the client, the kind of stop and the route's names.
 fn outcome(line: Str, source: Str = three_tiers) -> Text {
-  verdict = walk(settings.parse(source), chain.parse(line, _ => false) else panic("not a request"))
+  settings = Settings.new(proxies.parse(source))
+  verdict = walk(settings, chain.parse(line, _ => false) else panic("not a request"))
   client = verdict.client().map(found => "{found}") else "unknown"
   stop = match verdict.stop {
     :not_a_proxy(_) => "not_a_proxy"

@@ -41,3 +41,11 @@ proof fn small_blocks_keep_to_a_family(first: Int, bits: Int) {
   claim if first < 0xffff_0000_0000 { first + (1 << bits) <= 0xffff_0000_0000 }
   claim if first < 1 << 48 { first + (1 << bits) <= 1 << 48 }
 }
+
+// Of all the networks with one length, the one that `Index.owners_of` looks up contains the
+// address.
+proof fn one_network_of_each_length(network: Network, address: Address) {
+  claim network.contains(address)
+    == (Net.new(address.ip, network.net.prefix_length) == network.net
+      and network.zone == address.zone)
+}
