@@ -22,13 +22,7 @@ pub fn Settings.new(take proxies: List<Proxy>) -> Settings {
   claim result.proxies == proxies
 
   var index = Index.new()
-  for at, proxy in proxies {
-    invariant every listed: Network, owner: Int {
-      index.lists(listed, owner) == (0 <= owner < at and proxies[owner].networks.has(listed))
-    }
-
-    index.add(proxy.networks, at)
-  }
+  for at, proxy in proxies { index.add(proxy.networks, at) }
 
   Settings { proxies, index }
 }
