@@ -2,11 +2,22 @@
 
 ## Open questions
 
+- **Should `diff` exit with 0 when it understood no request?** It does, for an empty file or one in the
+  wrong format, such as gzip or UTF-16. Only its last line shows that, so a script that reads just the
+  exit code gets an all-clear. The alternative is 2 when no request has a client under either settings.
+- **May a line be indented?** We say no, since that looks just like a log with an empty peer, whose
+  header mustn't be believed. So an indented request, or comment, has an unknown client.
+- **Is `::ffff:10.0.0.1:80` the wrapped form of `10.0.0.1:80`?** We follow netip, and say that it's
+  malformed without brackets. A log that just joins address and port writes that, and all its wrapped
+  peers are then unknown. The alternative is to accept it, as it can only mean one thing.
+- **Is a header of just `-` no header?** We say that it's a malformed hop, since a sender could have
+  written it. So in a log that writes `-` for none, a proxy's own requests have an unknown client.
 - **Who is the client when a malformed hop stops the walk?** The spec doesn't say. We say that it's
   unknown. Some servers fall back on the last good address, but that's a proxy's own, and a stranger
   could then pass for a machine on the inside.
 - **What if an address is listed under several proxies?** It may be any of them, so it's trusted if
-  one of them fits its place in the chain. A narrow network doesn't override a wide one.
+  one of them fits its place in the chain. A narrow network doesn't override a wide one, so listing
+  part of a proxy's network under another name, with no links, doesn't stop it from being trusted.
 - **Does a zone matter?** We say that it does: `fe80::1%eth0`, `fe80::1%eth1` and `fe80::1` are three
   machines. A zone is compared as it's written, though it only has a meaning on the host that wrote it.
 - **Is a request attributed differently if only the reason changes?** We say no. Only the client counts.
@@ -22,8 +33,10 @@
 
 ## Other rules
 
-- An empty entry in a header, as in `a,,b` or after a final comma, is a malformed hop. So are `unknown`
-  and the `-` that some logs write for a missing header. A header that's all blank counts as none.
+- A line ends with LF or CR LF, and a CR alone doesn't end one. The last line needs no ending, so one
+  that was cut short is read as it stands.
+- An empty entry in a header, as in `a,,b` or after a final comma, is a malformed hop. So is `unknown`.
+  A header that's all blank counts as none.
 - A malformed peer is a malformed hop, and not an error. The run goes on. An empty peer is malformed
   too, unless the whole line is blank.
 - A port has to be from 0 to 65535, and is then ignored. IPv6 needs brackets to have one, even if it

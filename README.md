@@ -40,7 +40,8 @@ end. A hop is trusted if it's a proxy that may forward to whoever received from 
     2 of 6 requests would be attributed differently; 1 would still have an unknown client
 
 `diff` exits with 1 if any client would change. Both commands exit with 2 for wrong arguments, wrong
-settings or a file that can't be read, and otherwise with 0.
+settings, a file that can't be read or output that can't be written, and otherwise with 0, unless they
+crash. So 0 from `diff` doesn't mean that it understood your requests. Check the counts in its last line.
 
 ## The files
 
@@ -104,10 +105,10 @@ The proofs don't see into Go. They take its answer for a text as given, whatever
 - Go's parsing of addresses, ports and networks, and that a text gets the same answer whatever else is
   in its batch. That Go gives one answer for each text is checked on every call.
 - That the JSON reader refuses a missing, unknown or repeated field, or a repeated proxy.
-- Splitting the input into lines and numbering them, which file on the command line is which, and
-  passing the exit code on from `main`.
+- Splitting the input into lines and numbering them, handing each file's settings to the walk as the
+  old or the new ones, and passing the exit code on from `main`.
 - Wording and printing the verdicts and the counts, and that `trace` prints one for every request.
-- That nothing panics or runs out of memory. The proofs are about the calls that finish.
+- Speed, and that nothing panics or runs out of memory. The proofs are about the calls that finish.
 
 Generated tests compare all that both commands print with a separate model, on chains of up to 101
 hops. Others forge headers from arbitrary bytes against both commands, swap plain forms for wrapped
