@@ -23,6 +23,10 @@ fn trouble(message: Str) -> CommandResult {
   CommandResult { exit_code: 2, stderr: "realclient: {message}\n" }
 }
 
+fn too_few_known(stdout: Str) -> CommandResult {
+  CommandResult { ..trouble("too few requests with a known client to compare"), stdout }
+}
+
 test "trace gives each request's client, reason and route" with scenarios {
   stdout = printed([
     "line 2: 203.0.113.9 (not a proxy); trusted: cdn 198.51.100.7 > balancer 10.0.1.5",
@@ -81,7 +85,47 @@ test "a file in the wrong format doesn't look like an all-clear" with scenarios 
   input = printed([`{"peer": "10.0.1.5"}`, "10.0.1.5,203.0.113.9", "GET / 10.0.1.5"])
   stdout = "0 of 3 requests would be attributed differently; 3 would still have an unknown client\n"
   with_tool(() => {
-    expect run_command("diff current proposed", input: input) == CommandResult { stdout }
+    expect run_command("diff current proposed", input: input) == too_few_known(stdout)
+  })
+}
+
+test "nor does a file with no requests" with scenarios {
+  with_tool(() => {
+    expect run_command("diff current proposed", input: each("", "# nothing was recorded\n\n"))
+      == too_few_known("0 of 0 requests would be attributed differently\n")
+  })
+}
+
+test "nor do requests in UTF-16" with scenarios {
+  input = concat([[0xff, 0xfe], requests.flat_map(byte => concat([[byte, 0]]))])
+  stdout = "0 of 8 requests would be attributed differently; 8 would still have an unknown client\n"
+  with_tool(() => {
+    expect run_command("diff current proposed", input: input) == too_few_known(stdout)
+    expect run_command("trace current", input: input).exit_code == 0
+  })
+}
+
+test "nor does an access log, where only a direct visitor gets a client" with scenarios {
+  fields = ` - - [06/Jan/2027:10:00:00 +0000] "GET / HTTP/1.1" 200 5 "-" "curl/8.5.0" `
+  input = printed([
+    "10.0.1.5" + fields + `"203.0.113.9, 198.51.100.200"`,
+    "10.0.1.6" + fields + `"203.0.113.8, 198.51.100.7"`,
+    "192.0.2.4" + fields + `"-"`,
+  ])
+
+  stdout = "0 of 3 requests would be attributed differently; 2 would still have an unknown client\n"
+  with_tool(() => {
+    expect run_command("diff current proposed", input: input) == too_few_known(stdout)
+  })
+}
+
+test "an all-clear takes a known client for more than half of the requests" with scenarios {
+  half = printed(["10.0.1.5 203.0.113.9, 198.51.100.7", "10.0.1.5 -"])
+  counts = "requests would be attributed differently; 1 would still have an unknown client\n"
+  with_tool(() => {
+    expect run_command("diff current proposed", input: half) == too_few_known("0 of 2 {counts}")
+    expect run_command("diff current proposed", input: half + "192.0.2.4 junk\n")
+      == CommandResult { stdout: "0 of 3 {counts}" }
   })
 }
 

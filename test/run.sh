@@ -36,6 +36,11 @@ expect_exit 0 "$PROGRAM" diff proxies.json proxies.json requests
 expect_exit 1 "$PROGRAM" diff proxies.json none.json requests
 expect_text out 'line 1: 203.0.113.9 -> 10.0.1.5'
 
+gzip < requests > requests.gz
+expect_exit 2 "$PROGRAM" diff proxies.json none.json requests.gz
+expect_text out 'would be attributed differently'
+expect_text err 'too few'
+
 expect_exit 2 "$PROGRAM" trace missing requests
 expect_text err 'no such file or folder'
 
