@@ -83,6 +83,13 @@ fn compare_requests(current: Settings, proposed: Settings, requests: cli.File?) 
 
   claim before report.summarize(shown) { shown.requests == Tally.compare.calls.size }
 
+  // The counts that decide the exit code are those of all the comparisons.
+  claim if succeeds { result.requests == Tally.compare.calls.size }
+  claim if succeeds and result.changed == 0 { no_client_changed() }
+  claim if succeeds and result.changed + result.unknown < result.requests {
+    some_client_was_known()
+  }
+
   var tally = Tally.new()
   io.with_stdout(add => {
     for_each_request(requests, [copy current, copy proposed], (line_number, hops) => {
@@ -97,11 +104,30 @@ fn compare_requests(current: Settings, proposed: Settings, requests: cli.File?) 
   tally
 }
 
+spec fn no_client_changed() -> Bool {
+  every Tally.compare(_, current, proposed, hops) returned _ {
+    walk.walk(current, hops).client() == walk.walk(proposed, hops).client()
+  }
+}
+
+spec fn some_client_was_known() -> Bool {
+  any Tally.compare(_, current, _, hops) returned _ {
+    walk.walk(current, hops).client() is not none
+  }
+}
+
 fn run(command: Command) -> u8 {
   claim if succeeds {
     every compare_requests returned tally {
-      result == (if tally.changed == 0 { 0 } else { 1 })
+      is_mostly_known = 2 * (tally.requests - tally.unknown) > tally.requests
+      result == (if tally.changed > 0 { 1 } else if is_mostly_known { 0 } else { 2 })
     }
+  }
+
+  // **No false all-clear.** However the counts are weighed, 0 means that a real client was
+  // compared, and that none changed.
+  claim if succeeds and command is :diff(..) and result == 0 {
+    some_client_was_known() and no_client_changed()
   }
 
   match command {

@@ -227,6 +227,20 @@ test "no bytes beyond the first untrusted hop change the output" (pieces: List<F
   })
 }
 
+// One more or one fewer known request would change each of these exit codes.
+test "nor do they tip the balance between known and unknown clients" (pieces: List<Forgery>)
+    with scenarios {
+  forged = forged_header(pieces)
+  known = concat(["10.0.1.5 ", forged, ",203.0.113.9\n203.0.113.9 ", forged, "\n"])
+  unknown = concat(["10.0.1.5 ", forged, ",junk\n"])
+  unknown_peer = concat(["junk ", forged, "\n"])
+  with_tool(() => {
+    expect run_command("diff current proposed", input: known + unknown).exit_code == 0
+    expect run_command("diff current proposed", input: known + unknown + unknown_peer).exit_code
+      == 2
+  })
+}
+
 // One of the settings may believe more of a header than the other, and so read more of it.
 test "what only one of the settings believes doesn't change the other's verdict" (
   pieces: List<Forgery>,
@@ -377,7 +391,7 @@ fn World.expected(self, sample: Sample) -> Expected {
 
 // Compares all that both commands print, and their exit codes.
 fn expect_as_modeled(before: World, after: World, samples: [Sample]) {
-  var traced = "", compared = "", changed = 0, unknown = 0
+  var traced = "", compared = "", changed = 0, unknown = 0, known = 0
   for index, sample in samples {
     (was, now) = (before.expected(sample), after.expected(sample))
     traced.add("line {index + 1}: {was.line}\n")
@@ -387,6 +401,8 @@ fn expect_as_modeled(before: World, after: World, samples: [Sample]) {
       compared.add("  old: {was.line}\n  new: {now.line}\n")
     } else if was.client == "unknown" {
       unknown += 1
+    } else {
+      known += 1
     }
   }
 
@@ -395,13 +411,21 @@ fn expect_as_modeled(before: World, after: World, samples: [Sample]) {
     compared.add("; {unknown} would still have an unknown client")
   }
 
+  stdout = "{compared}\n"
+  expected = if changed > 0 {
+    CommandResult { exit_code: 1, stdout }
+  } else if known > unknown {
+    CommandResult { stdout }
+  } else {
+    too_few_known(stdout)
+  }
+
   with_tool(() => {
     write_file("before", before.settings())
     write_file("after", after.settings())
     input = samples.map(sample => sample.line()).join("")
     expect run_command("trace before", input: input) == CommandResult { stdout: traced }
-    expect run_command("diff before after", input: input)
-      == CommandResult { exit_code: if changed == 0 { 0 } else { 1 }, stdout: "{compared}\n" }
+    expect run_command("diff before after", input: input) == expected
   })
 }
 
@@ -450,6 +474,18 @@ test "they agree wherever in a batch the walk stops, and however it does" with s
   for (before, after) in [(looped, short), (short, looped), (off_route, looped)] {
     expect_as_modeled(before, after, samples)
   }
+}
+
+test "they agree on every small mix of known, unknown and changed clients" with scenarios {
+  junk = Sent { machine: none, is_wrapped: false }
+  proxy = Sent { machine: :first, is_wrapped: false }
+  known = Sample { peer: proxy, header: [] }
+  unknown = Sample { peer: junk, header: [] }
+  changed = Sample { peer: proxy, header: [Run { sent: junk, count: 1 }] }
+  samples = List.filled(each(0..=3), known)
+    + List.filled(each(0..=3), unknown)
+    + List.filled(each(0..=1), changed)
+  expect_as_modeled(looped, World { ..looped, links: [[false; 4]; 3] }, samples)
 }
 
 test "wrapping the hops and the networks doesn't change a byte of the output" (
