@@ -2,9 +2,6 @@
 
 ## Open questions
 
-- **Should `diff` exit with 0 when it understood no request?** It does, for an empty file or one in the
-  wrong format, such as gzip or UTF-16. Only its last line shows that, so a script that reads just the
-  exit code gets an all-clear. The alternative is 2 when no request has a client under either settings.
 - **May a line be indented?** We say no, since that looks just like a log with an empty peer, whose
   header mustn't be believed. So an indented request, or comment, has an unknown client.
 - **Is `::ffff:10.0.0.1:80` the wrapped form of `10.0.0.1:80`?** We follow netip, and say that it's
@@ -24,12 +21,14 @@
 
 ## Rules that must always hold
 
-1. Nothing written beyond the first untrusted hop ever affects the answer.
+1. Nothing written beyond the first untrusted hop ever affects the answer, or the exit code.
 2. A malformed hop stops the walk and is never skipped.
 3. An IPv4 address gets the same treatment in its plain and wrapped forms.
 4. A hop is trusted exactly when it's one of my proxies, and may forward to whoever received from it.
 5. A comparison shows every request whose client would change, and no other.
 6. A mistake in my proxy settings is refused, and never guessed at.
+7. `diff` exits with 0 only when no client would change and more than half of the requests have a known
+   client.
 
 ## Other rules
 

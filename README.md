@@ -39,9 +39,20 @@ end. A hop is trusted if it's a proxy that may forward to whoever received from 
       new: 2001:db8::7 (not a proxy); trusted: cdn 198.51.100.7
     2 of 6 requests would be attributed differently; 1 would still have an unknown client
 
-`diff` exits with 1 if any client would change. Both commands exit with 2 for wrong arguments, wrong
-settings, a file that can't be read or output that can't be written, and otherwise with 0, unless they
-crash. So 0 from `diff` doesn't mean that it understood your requests. Check the counts in its last line.
+| `diff` exits with | When |
+|-|-|
+| 1 | any client would change, however many requests are unknown |
+| 0 | none would change, and more than half of the requests have a known client |
+| 2 | none would change, but only half or fewer have a known client, or there are no requests |
+
+In the last case, it still prints its counts, and says on standard error that there are too few requests
+with a known client to compare. That catches an empty file, gzip and UTF-16, but **it can't catch every
+wrong file.** A line that begins with the address of someone who isn't a proxy has a known client,
+whatever follows. So an access log gets 0 if most of its visitors came directly. Nor does 0 say anything
+about traffic that your sample leaves out.
+
+Both commands also exit with 2 for wrong arguments, wrong settings, a file that can't be read or output
+that can't be written. Otherwise `trace` exits with 0, unless it crashes.
 
 ## The files
 
@@ -98,7 +109,9 @@ The proofs don't see into Go. They take its answer for a text as given, whatever
 - It counts a request as unknown exactly when it has no client under either settings. That includes
   every request whose peer is malformed.
 - A `diff` that finishes has made one comparison for each request that it read. It exits with 1 if it
-  counted a change, and otherwise with 0.
+  counted a change, with 0 if it counted none and fewer than half of the requests as unknown, and
+  otherwise with 2.
+- So it never exits with 0 if a client changed in any comparison, or if none of them had a client.
 
 ## What's only tested
 
@@ -107,7 +120,8 @@ The proofs don't see into Go. They take its answer for a text as given, whatever
 - That the JSON reader refuses a missing, unknown or repeated field, or a repeated proxy.
 - Splitting the input into lines and numbering them, handing each file's settings to the walk as the
   old or the new ones, and passing the exit code on from `main`.
-- Wording and printing the verdicts and the counts, and that `trace` prints one for every request.
+- Wording and printing the verdicts, the counts and the `too few` line, and that `trace` prints a
+  verdict for every request.
 - Speed, and that nothing panics or runs out of memory. The proofs are about the calls that finish.
 
 Generated tests compare all that both commands print with a separate model, on chains of up to 101

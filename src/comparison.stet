@@ -21,6 +21,9 @@ pub fn Tally.new() -> Tally {
   Tally {}
 }
 
+// Whether more than half of the requests have a client. With no requests, that's false.
+pub fn Tally.is_mostly_known(self) -> Bool { @requests - @unknown > @unknown }
+
 // Counts one request, and returns both of its verdicts if its client would change.
 pub fn Tally.compare(edit self, current: Settings, proposed: Settings, hops: [Hop]) -> Change? {
   claim (result is none)

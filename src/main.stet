@@ -137,7 +137,9 @@ fn run(command: Command) -> u8 {
     }
     :diff(current, proposed, requests) => {
       tally = compare_requests(read_settings(current), read_settings(proposed), requests)
-      if tally.changed > 0 { exit_changed } else { 0 }
+      if tally.changed > 0 { return exit_changed }
+      if tally.is_mostly_known() { return 0 }
+      io.report(exit_trouble, "realclient: too few requests with a known client to compare")
     }
   }
 }
