@@ -129,6 +129,80 @@ test "an all-clear takes a known client for more than half of the requests" with
   })
 }
 
+test "a change gives 1, however many requests are unknown" with scenarios {
+  input = printed([
+    "junk",
+    "10.0.1.5 unknown",
+    "::ffff:10.0.1.5:40112 203.0.113.9, ::ffff:198.51.100.200:443",
+  ])
+
+  stdout = printed([
+    "line 3: 203.0.113.9 -> 198.51.100.200",
+    "  old: 203.0.113.9 (not a proxy); trusted: cdn 198.51.100.200 > balancer 10.0.1.5",
+    "  new: 198.51.100.200 (not a proxy); trusted: balancer 10.0.1.5",
+    "1 of 3 requests would be attributed differently; 2 would still have an unknown client",
+  ])
+
+  with_tool(() => {
+    expect run_command("diff current proposed", input: input)
+      == CommandResult { exit_code: 1, stdout }
+  })
+}
+
+test "a wrapped address may have a port, as a plain one may" with scenarios {
+  input = printed([
+    "10.0.1.5:80 203.0.113.9",
+    "::ffff:10.0.1.5:80 203.0.113.9",
+    "0:0:0:0:0:FFFF:10.0.1.5:65535 ::ffff:203.0.113.9:0, ::ffff:198.51.100.7:443",
+  ])
+
+  stdout = printed([
+    "line 1: 203.0.113.9 (not a proxy); trusted: balancer 10.0.1.5",
+    "line 2: 203.0.113.9 (not a proxy); trusted: balancer 10.0.1.5",
+    "line 3: 203.0.113.9 (not a proxy); trusted: cdn 198.51.100.7 > balancer 10.0.1.5",
+  ])
+
+  with_tool(() => {
+    expect run_command("trace current", input: input) == CommandResult { stdout }
+  })
+}
+
+test "nothing that only resembles that is taken for it" with scenarios {
+  input = printed([
+    "::ffff:a00:105:80 203.0.113.9",
+    "::ffff:10.0.1.5:65536 203.0.113.9",
+    "::ffff:10.0.1.5: 203.0.113.9",
+    "64:ff9b::10.0.1.5:80",
+    "::10.0.1.5:80",
+    "[::ffff:10.0.1.5:80]",
+    "::ffff:10.0.1.5%eth0:80",
+  ])
+
+  stdout = printed([
+    "line 1: ::ffff:a00:105:80 (not a proxy); trusted: none",
+    `line 2: unknown (malformed hop "::ffff:10.0.1.5:65536"); trusted: none`,
+    `line 3: unknown (malformed hop "::ffff:10.0.1.5:"); trusted: none`,
+    `line 4: unknown (malformed hop "64:ff9b::10.0.1.5:80"); trusted: none`,
+    `line 5: unknown (malformed hop "::10.0.1.5:80"); trusted: none`,
+    `line 6: unknown (malformed hop "[::ffff:10.0.1.5:80]"); trusted: none`,
+    `line 7: unknown (malformed hop "::ffff:10.0.1.5%eth0:80"); trusted: none`,
+  ])
+
+  with_tool(() => {
+    expect run_command("trace current", input: input) == CommandResult { stdout }
+  })
+}
+
+test "settings can't have a port, in either form" with scenarios {
+  address = each("10.0.1.5:80", "::ffff:10.0.1.5:80", "[::ffff:10.0.1.5]:80")
+  entry = `{"addresses": ["` + address + `"], "forwards_to": ["server"]}`
+  with_tool(() => {
+    write_file("bad", `{"proxies": {"balancer": ` + entry + "}}")
+    expect run_command("trace bad", input: "10.0.1.5\n")
+      == trouble("bad: balancer: \"{address}\" isn't an address or a network")
+  })
+}
+
 test "a long chain is read as far as either of the settings needs" with scenarios {
   input = "10.0.1.5 1.1.1.1, 203.0.113.9" + ", 10.0.0.1".repeat(each(1, 10, 11, 12, 24, 100))
   with_tool(() => {

@@ -64,7 +64,6 @@ test "what isn't an address gives none" {
     "[::1]:",
     "[[::1]]",
     "fe80::1%",
-    "::ffff:192.0.2.1:80",
   )
 
   expect parse(text) is none
