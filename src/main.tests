@@ -385,8 +385,8 @@ data World { ranges: [Range; 3], links: [[Bool; 4]; 3], is_wrapped: Bool }
 const node_names: List<Text> = ["a", "b", "c", "server"]
 const server_node = 3
 
-// A hop with no machine is malformed.
-data Sent { machine: Machine?, is_wrapped: Bool }
+// A hop with no machine is malformed. `joins_port` puts a port straight after IPv4, in either form.
+data Sent { machine: Machine?, is_wrapped: Bool, joins_port: Bool = false }
 
 // Repeats make a chain long enough for several batches.
 type Count = Int where 1 <= it <= 20
@@ -406,6 +406,10 @@ fn World.settings(self) -> Text {
 
 fn Sent.text(self) -> Text {
   machine = @machine else return "junk"
+  if @joins_port and machine is :first | :second | :stranger {
+    return if @is_wrapped { "::ffff:{machine.plain}:80" } else { "{machine.plain}:80" }
+  }
+
   if @is_wrapped { machine.wrapped } else { machine.plain }
 }
 
