@@ -4,9 +4,6 @@
 
 - **May a line be indented?** We say no, since that looks just like a log with an empty peer, whose
   header mustn't be believed. So an indented request, or comment, has an unknown client.
-- **Is `::ffff:10.0.0.1:80` the wrapped form of `10.0.0.1:80`?** We follow netip, and say that it's
-  malformed without brackets. A log that just joins address and port writes that, and all its wrapped
-  peers are then unknown. The alternative is to accept it, as it can only mean one thing.
 - **Is a header of just `-` no header?** We say that it's a malformed hop, since a sender could have
   written it. So in a log that writes `-` for none, a proxy's own requests have an unknown client.
 - **Who is the client when a malformed hop stops the walk?** The spec doesn't say. We say that it's
@@ -23,7 +20,7 @@
 
 1. Nothing written beyond the first untrusted hop ever affects the answer, or the exit code.
 2. A malformed hop stops the walk and is never skipped.
-3. An IPv4 address gets the same treatment in its plain and wrapped forms.
+3. An IPv4 address gets the same treatment in its plain and wrapped forms, with or without a port.
 4. A hop is trusted exactly when it's one of my proxies, and may forward to whoever received from it.
 5. A comparison shows every request whose client would change, and no other.
 6. A mistake in my proxy settings is refused, and never guessed at.
@@ -38,8 +35,11 @@
   A header that's all blank counts as none.
 - A malformed peer is a malformed hop, and not an error. The run goes on. An empty peer is malformed
   too, unless the whole line is blank.
-- A port has to be from 0 to 65535, and is then ignored. IPv6 needs brackets to have one, even if it
-  wraps IPv4. Plain IPv4 can't be in brackets, or have leading zeros.
+- A port has to be from 0 to 65535, and is then ignored. Plain IPv4 can't be in brackets, or have
+  leading zeros.
+- IPv6 needs brackets to have a port, unless it wraps IPv4 and ends in the four dotted numbers, however
+  the rest is spelled. So `::ffff:a00:105:80` is another IPv6 address, and `::10.0.1.5:80`,
+  `64:ff9b::10.0.1.5:80` and `[::ffff:10.0.1.5:80]` are malformed.
 - Only `::ffff:a.b.c.d` wraps IPv4. NAT64, 6to4 and `::a.b.c.d` addresses are IPv6.
 - An IPv6 network, even `::/0`, holds no IPv4 address, but `::ffff:10.0.0.0/104` is `10.0.0.0/8`.
 - A zone may have only ASCII letters, digits and `-._~`, which is stricter than netip. IPv4 can't have

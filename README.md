@@ -60,7 +60,8 @@ that can't be written. Otherwise `trace` exits with 0, unless it crashes.
 or a tab, and the X-Forwarded-For header as it arrived, if there was one. Join repeated headers with
 commas. Blank lines, and lines that begin with `#`, are skipped. Don't indent a line: one that begins
 with a space or a tab has an empty peer, so its client is unknown. A hop may be written as `192.0.2.1`,
-`192.0.2.1:80`, `::ffff:192.0.2.1`, `fe80::1%eth0`, `[2001:db8::1]` or `[2001:db8::1]:80`.
+`192.0.2.1:80`, `::ffff:192.0.2.1`, `::ffff:192.0.2.1:80`, `fe80::1%eth0`, `[2001:db8::1]` or
+`[2001:db8::1]:80`.
 
 **Proxy settings** are JSON. `server` is the machine that recorded the requests. An address may be
 one machine, or a network such as `10.0.1.0/24` or `fe80::%eth0/64`.
@@ -117,6 +118,7 @@ The proofs don't see into Go. They take its answer for a text as given, whatever
 
 - Go's parsing of addresses, ports and networks, and that a text gets the same answer whatever else is
   in its batch. That Go gives one answer for each text is checked on every call.
+- That a port means the same after a wrapped IPv4 address as after a plain one, since Go reads it.
 - That the JSON reader refuses a missing, unknown or repeated field, or a repeated proxy.
 - Splitting the input into lines and numbering them, handing each file's settings to the walk as the
   old or the new ones, and passing the exit code on from `main`.

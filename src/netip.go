@@ -18,7 +18,8 @@ func ParseHops(texts [][]byte) []Ip {
 	return ips
 }
 
-// parseHop accepts 192.0.2.1, 192.0.2.1:80, 2001:db8::1, [2001:db8::1] and [2001:db8::1]:80.
+// parseHop accepts 192.0.2.1, 192.0.2.1:80, ::ffff:192.0.2.1:80, 2001:db8::1, [2001:db8::1] and
+// [2001:db8::1]:80.
 func parseHop(text string) (netip.Addr, bool) {
 	if strings.HasPrefix(text, "[") && strings.HasSuffix(text, "]") {
 		address, err := netip.ParseAddr(text[1 : len(text)-1])
@@ -27,8 +28,18 @@ func parseHop(text string) (netip.Addr, bool) {
 	if address, err := netip.ParseAddr(text); err == nil {
 		return address, true
 	}
+	// netip only takes a port after IPv6 in brackets, but dotted numbers show where the address ends.
+	if colon := strings.LastIndexByte(text, ':'); colon >= 0 && isWrappedAndDotted(text[:colon]) {
+		text = "[" + text[:colon] + "]" + text[colon:]
+	}
 	endpoint, err := netip.ParseAddrPort(text)
 	return endpoint.Addr(), err == nil
+}
+
+// isWrappedAndDotted is true of ::ffff:192.0.2.1, and false of ::ffff:c000:201.
+func isWrappedAndDotted(text string) bool {
+	address, err := netip.ParseAddr(text)
+	return err == nil && address.Is4In6() && address.Zone() == "" && strings.Contains(text, ".")
 }
 
 // ParsePrefix reads a network or a lone address, and gives nil for anything else.
