@@ -2,19 +2,11 @@
 
 ## Open questions
 
-- **May a line be indented?** We say no, since that looks just like a log with an empty peer, whose
-  header mustn't be believed. So an indented request, or comment, has an unknown client.
-- **Is a header of just `-` no header?** We say that it's a malformed hop, since a sender could have
-  written it. So in a log that writes `-` for none, a proxy's own requests have an unknown client.
-- **Who is the client when a malformed hop stops the walk?** The spec doesn't say. We say that it's
-  unknown. Some servers fall back on the last good address, but that's a proxy's own, and a stranger
-  could then pass for a machine on the inside.
-- **What if an address is listed under several proxies?** It may be any of them, so it's trusted if
-  one of them fits its place in the chain. A narrow network doesn't override a wide one, so listing
-  part of a proxy's network under another name, with no links, doesn't stop it from being trusted.
-- **Does a zone matter?** We say that it does: `fe80::1%eth0`, `fe80::1%eth1` and `fe80::1` are three
-  machines. A zone is compared as it's written, though it only has a meaning on the host that wrote it.
-- **Is a request attributed differently if only the reason changes?** We say no. Only the client counts.
+- **Is a line of only spaces or tabs a request?** We say no, and skip it as blank. But a log could write
+  that for an empty peer with no header, and the same request with a header counts as unknown. So there,
+  whether a header was sent changes the counts, and can tip `diff` from 0 to 2, which strains rule 1.
+  What the header says never matters. The alternative is to count such a line as unknown too, which
+  would change the output for files with stray blanks.
 
 ## Rules that must always hold
 
@@ -32,9 +24,13 @@
 - A line ends with LF or CR LF, and a CR alone doesn't end one. The last line needs no ending, so one
   that was cut short is read as it stands.
 - An empty entry in a header, as in `a,,b` or after a final comma, is a malformed hop. So is `unknown`.
-  A header that's all blank counts as none.
+  A header that's all blank counts as none, but one of just `-` is a malformed hop, since a sender could
+  have written it.
+- When a malformed hop stops the walk, the client is unknown. The last good address is no stand-in,
+  since it's a proxy's own, and a stranger could then pass for a machine on the inside.
 - A malformed peer is a malformed hop, and not an error. The run goes on. An empty peer is malformed
   too, unless the whole line is blank.
+- An indented line has an empty peer, so an indented request, or comment, has an unknown client.
 - A port has to be from 0 to 65535, and is then ignored. Plain IPv4 can't be in brackets, or have
   leading zeros.
 - IPv6 needs brackets to have a port, unless it wraps IPv4 and ends in the four dotted numbers, however
@@ -44,11 +40,14 @@
 - An IPv6 network, even `::/0`, holds no IPv4 address, but `::ffff:10.0.0.0/104` is `10.0.0.0/8`.
 - A zone may have only ASCII letters, digits and `-._~`, which is stricter than netip. IPv4 can't have
   one in either form. A hop that breaks this is malformed.
+- Zones match exactly as written: `fe80::1%eth0`, `fe80::1%ETH0` and `fe80::1` are three machines.
+- An address under several proxies may be any of them, so it's trusted if one of them fits its place in
+  the chain. A narrow network doesn't override a wide one.
 - A proxy may forward to itself, or to another of its own addresses, only if `forwards_to` names it.
 - A hop that may be several proxies is shown with all their names, as `inner|admin`.
 - Settings are refused for a missing, unknown or repeated field or proxy, a proxy that's named `server`
   or has a blank name, a port, a bad zone, or a network with bits set after its length (`10.1.2.3/8`).
   A proxy with no addresses, or no way to the server, is allowed and is never trusted.
 - A client that becomes unknown, or stops being unknown, is a difference. Two unknowns aren't, and
-  `diff` counts them in its last line.
+  `diff` counts them in its last line. A new reason for the same client is no difference.
 - Control characters and invalid bytes in the output are escaped or replaced.

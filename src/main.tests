@@ -129,6 +129,14 @@ test "an all-clear takes a known client for more than half of the requests" with
   })
 }
 
+test "a blank line doesn't count against the all-clear, but an indented one does" with scenarios {
+  with_tool(() => {
+    expect run_command("diff current proposed", input: "192.0.2.4\n\n \t\n# comment\n")
+      == CommandResult { stdout: "0 of 1 request would be attributed differently\n" }
+    expect run_command("diff current proposed", input: "192.0.2.4\n\t192.0.2.4\n").exit_code == 2
+  })
+}
+
 test "a change gives 1, however many requests are unknown" with scenarios {
   input = printed([
     "junk",
