@@ -48,7 +48,7 @@ end. A hop is trusted if it's a proxy that may forward to whoever received from 
 In the last case, it still prints its counts, and says on standard error that there are too few requests
 with a known client to compare. That catches an empty file, gzip and UTF-16, but **it can't catch every
 wrong file.** A line that begins with the address of someone who isn't a proxy has a known client,
-whatever follows. So an access log gets 0 if most of its visitors came directly. Nor does 0 say anything
+whatever follows. So an access log can get 0 if most of its visitors came directly. Nor does 0 say anything
 about traffic that your sample leaves out.
 
 Both commands also exit with 2 for wrong arguments, wrong settings, a file that can't be read or output
