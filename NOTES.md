@@ -2,15 +2,16 @@
 
 ## Open questions
 
-- **Is a line of only spaces or tabs a request?** We say no, and skip it as blank. But a log could write
-  that for an empty peer with no header, and the same request with a header counts as unknown. So there,
-  whether a header was sent changes the counts, and can tip `diff` from 0 to 2, which strains rule 1.
-  What the header says never matters. The alternative is to count such a line as unknown too, which
-  would change the output for files with stray blanks.
+- **Should `${realip_remote_addr}` count as the variable?** nginx allows the braces, but the ticket's
+  variables have none, so we say no. If the format also has a place for `$remote_addr`, that's then the
+  peer, though nginx may have rewritten it. The alternatives are to read braces, or to refuse them.
+- **Should a format with a backslash just before a variable be refused,** as in `CORP\$remote_user`? We
+  accept it, since the ticket gives no such refusal. But that backslash pairs with the first byte of what
+  a visitor sent, and so undoes an escape such as `\"`. Rule 8 doesn't hold for such a format.
 
 ## Rules that must always hold
 
-1. Nothing written beyond the first untrusted hop ever affects the answer, or the exit code.
+1. Nothing written beyond the first untrusted hop ever affects the answer, or the exit code, in a log too.
 2. A malformed hop stops the walk and is never skipped.
 3. An IPv4 address gets the same treatment in its plain and wrapped forms, with or without a port.
 4. A hop is trusted exactly when it's one of my proxies, and may forward to whoever received from it.
@@ -18,19 +19,25 @@
 6. A mistake in my proxy settings is refused, and never guessed at.
 7. `diff` exits with 0 only when no client would change and more than half of the requests have a known
    client.
+8. In a log that escapes quotes and backslashes, nothing that a visitor sends in another field, such as
+   the URL, user name or user agent, changes a request's answer or hides the request.
+9. A log's line that fits the format gets the answer that its peer and header call for. One that doesn't
+   fit never gets a client.
 
 ## Other rules
 
 - A line ends with LF or CR LF, and a CR alone doesn't end one. The last line needs no ending, so one
   that was cut short is read as it stands.
+- A line of only spaces or tabs is no request, even if it stood for an empty peer with no header.
 - An empty entry in a header, as in `a,,b` or after a final comma, is a malformed hop. So is `unknown`.
-  A header that's all blank counts as none, but one of just `-` is a malformed hop, since a sender could
-  have written it.
+  A header that's all blank counts as none. Outside a log, one of just `-` is a malformed hop, since a
+  sender could have written it.
 - When a malformed hop stops the walk, the client is unknown. The last good address is no stand-in,
   since it's a proxy's own, and a stranger could then pass for a machine on the inside.
 - A malformed peer is a malformed hop, and not an error. The run goes on. An empty peer is malformed
   too, unless the whole line is blank.
-- An indented line has an empty peer, so an indented request, or comment, has an unknown client.
+- Outside a log, an indented line has an empty peer, so an indented request, or comment, has an unknown
+  client.
 - A port has to be from 0 to 65535, and is then ignored. Plain IPv4 can't be in brackets, or have
   leading zeros.
 - IPv6 needs brackets to have a port, unless it wraps IPv4 and ends in the four dotted numbers, however
@@ -51,3 +58,19 @@
 - A client that becomes unknown, or stops being unknown, is a difference. Two unknowns aren't, and
   `diff` counts them in its last line. A new reason for the same client is no difference.
 - Control characters and invalid bytes in the output are escaped or replaced.
+
+## Other rules for logs
+
+- A backslash and the byte after it never cut a format or a line, so `\"` doesn't, and the quote in `\\"`
+  does. Any two quotes that follow each other have a piece between them, whichever of them opens.
+- A variable is `$` and the longest run of ASCII letters, digits and underscores, in the case that it's
+  written in. If the peer or the header has several places in the format, the first counts.
+- A format that has a place for neither is refused with both of their names.
+- Blanks aren't trimmed from a line, so a stray one after `main`'s last quote keeps it from fitting.
+- A quoted peer is its whole piece, so a blank in it makes it malformed. A peer that begins the format is
+  all that's before the line's first space, or the whole line if it has none, even if that's past a quote.
+- Only a header of exactly `-` means that none was sent. With blanks around it, among other entries or as
+  the peer, a `-` is a malformed hop.
+- Escapes aren't undone, so an entry that has one is malformed.
+- The count of lines that don't fit comes last, after any `too few` line. A run that ends early, because
+  it can't read or write, doesn't give it.
