@@ -11,38 +11,52 @@ claim every byte: u8 { blank.has(byte) == (byte == ' ' or byte == '\t') }
 // Most chains are shorter than this, and so take one call to Go.
 const first_batch_bytes = 128
 
-// Reads a line such as `PEER FIRST, SECOND` as its hops, nearest first: PEER, SECOND, FIRST.
-// Returns none for a blank line or a comment.
+// The two texts that a request's hops are read from. The header is blank if none was sent.
+pub data Fields { peer: [u8], header: [u8] }
+
+// Cuts a line such as `PEER FIRST, SECOND` at its first blank. Returns none for a blank line or a
+// comment.
 //
 // The header is the whole rest of the line, with no quoting or encoding, so nothing that a stranger
-// puts in it can make the line unreadable. Nor can many or huge forged hops use up the memory.
-// They're parsed in batches that double in bytes, and only until `is_enough` accepts the hops so
-// far. So an entry that's too big for a batch is only parsed once it's known to be needed.
-pub fn parse(line: [u8], is_enough: fn([Hop]) -> Bool) -> List<Hop>? {
+// puts in it can make the line unreadable.
+pub fn plain_fields(line: [u8]) -> Fields? {
   claim (result is none) == is_blank_or_comment(line)
-
-  // **None left out.** The hops are the line's nearest entries, in order.
-  claim if result is some(hops) { hops.size > 0 and are_nearest_hops(line, hops) }
-  claim if result is some(hops) { hops.size == entries(line).size or is_enough(hops) }
+  claim if result is some(fields) { fields.entries() == plain_entries(line) }
 
   // A line that begins with a blank has an empty peer. Trimming it would let the header name one.
   request = line.trim_end_chars(blank)
   if request.is_empty() or request.starts_with("#") { return none }
 
-  peer_end = request.find_in(blank) else return parse_hops([copy request])
-  var hops = List<Hop>(), batch: List<List<u8>> = [copy request[..peer_end]]
-  var unread = request[peer_end..], max_read_bytes = first_batch_bytes
+  peer_end = request.find_in_or_end(blank)
+  Fields { peer: request[..peer_end], header: request[peer_end..] }
+}
+
+// Reads a request's hops, nearest first: its peer, and then its header's entries from the last.
+//
+// Many or huge forged hops can't use up the memory. They're parsed in batches that double in bytes,
+// and only until `is_enough` accepts the hops so far. So an entry that's too big for a batch is
+// only parsed once it's known to be needed.
+pub fn parse(fields: Fields, is_enough: fn([Hop]) -> Bool) -> List<Hop> {
+  // **None left out.** The hops are the request's nearest entries, in order.
+  claim result.size > 0 and are_nearest_hops(fields.entries(), result)
+  claim result.size == fields.entries().size or is_enough(result)
+
+  if is_blank(fields.header) { return parse_hops([copy fields.peer]) }
+
+  spec entries = fields.entries()
+  var hops = List<Hop>(), batch: List<List<u8>> = [copy fields.peer]
+  var unread = fields.header, max_read_bytes = first_batch_bytes
   loop {
     spec done = hops.size + batch.size
 
     // The entries are the hops, then the batch, and then those that are unread.
-    invariant 1 <= done <= entries(line).size and entries(line)[done..] == header_entries(unread)
-    invariant batch == entries(line)[hops.size..done]
-    invariant are_nearest_hops(line, hops)
+    invariant 1 <= done <= entries.size and entries[done..] == header_entries(unread)
+    invariant batch == entries[hops.size..done]
+    invariant are_nearest_hops(entries, hops)
 
     comma = unread.find_last(',')
     entry = if comma is some(at) { unread[at + 1..] } else { unread }
-    read_bytes = request.size - unread.size
+    read_bytes = fields.peer.size + fields.header.size - unread.size
     if read_bytes + entry.size > max_read_bytes {
       hops.append(parse_hops(batch))
       if is_enough(hops) { return hops }
@@ -58,6 +72,12 @@ pub fn parse(line: [u8], is_enough: fn([Hop]) -> Bool) -> List<Hop>? {
 
   hops.append(parse_hops(batch))
   hops
+}
+
+pub fn is_blank(text: [u8]) -> Bool {
+  claim result == is_all_blank(text)
+
+  text.trim_end_chars(blank).is_empty()
 }
 
 fn parse_hops(texts: [List<u8>]) -> List<Hop> {
@@ -78,12 +98,21 @@ fn parse_hops(texts: [List<u8>]) -> List<Hop> {
   })
 }
 
+pub spec fn is_all_blank(text: [u8]) -> Bool {
+  every byte in text { blank.has(byte) }
+}
+
 pub spec fn is_blank_or_comment(line: [u8]) -> Bool {
   line.trim_end_chars(blank).first() is none | some('#')
 }
 
 // A request's entries, nearest first: its peer, and then its header's from the last.
-pub spec fn entries(line: [u8]) -> [[u8]] {
+pub spec fn Fields.entries(self) -> [[u8]] {
+  if is_all_blank(@header) { [@peer] } else { [@peer] + header_entries(@header) }
+}
+
+// The same, for a line that's a peer, a blank and a header.
+pub spec fn plain_entries(line: [u8]) -> [[u8]] {
   request = line.trim_end_chars(blank)
   peer_end = request.find_in(blank) else return [request]
   [request[..peer_end]] + header_entries(request[peer_end..])
@@ -93,8 +122,8 @@ spec fn header_entries(header: [u8]) -> [[u8]] {
   header.parts(',').reversed().map(part => part.trim_chars(blank))
 }
 
-pub spec fn are_nearest_hops(line: [u8], hops: [Hop]) -> Bool {
-  hops.size <= entries(line).size and every at, hop in hops { is_read_from(entries(line)[at], hop) }
+pub spec fn are_nearest_hops(entries: [[u8]], hops: [Hop]) -> Bool {
+  hops.size <= entries.size and every at, hop in hops { is_read_from(entries[at], hop) }
 }
 
 // Go was asked about this text, and the hop is what its answer means.
@@ -130,7 +159,7 @@ pub proof fn no_header_moves_the_peer(peer: [u8], separator: u8, header: [u8]) {
 
   spec line = peer + [separator] + header
   claim is_blank_or_comment(line) == (peer.size == 0 and every byte in header { blank.has(byte) })
-  claim if not is_blank_or_comment(line) { entries(line)[0] == peer }
+  claim if not is_blank_or_comment(line) { plain_entries(line)[0] == peer }
 }
 
 // **No reach.** Whatever bytes come at the start of a header, they can't change or move the peer,
@@ -140,7 +169,7 @@ pub proof fn forgery_moves_no_entry(peer: [u8], separator: u8, forged: [u8], app
 
   spec line = peer + [separator] + forged + [','] + appended
   claim not is_blank_or_comment(line)
-  claim ([peer] + header_entries(appended.trim_end_chars(blank))).is_prefix_of(entries(line))
+  claim ([peer] + header_entries(appended.trim_end_chars(blank))).is_prefix_of(plain_entries(line))
 
   kept = appended.trim_end_chars(blank)
   header = [separator] + forged + [','] + kept

@@ -1,6 +1,10 @@
+fn parse_line(line: [u8], is_enough: fn([Hop]) -> Bool) -> List<Hop>? {
+  parse(try plain_fields(line), is_enough)
+}
+
 // Shows each hop, with a malformed one in angle brackets.
 fn shown(line: [u8]) -> Text? {
-  hops = try parse(line, _ => false)
+  hops = try parse_line(line, _ => false)
   hops
     .map(hop => match hop {
       :address(parsed) => "{parsed}"
@@ -54,16 +58,16 @@ test "no hop is lost or repeated where two batches meet" {
 }
 
 test "parsing ends with the first batch that's enough" {
-  all = parse(numbered_line(200), _ => false) else panic("it's a request")
+  all = parse_line(numbered_line(200), _ => false) else panic("it's a request")
 
   // The first two batches end within 128 and 256 bytes.
-  expect parse(numbered_line(200), hops => hops.size > 13) == copy all[..14]
-  expect parse(numbered_line(200), hops => hops.size > 16) == copy all[..26]
+  expect parse_line(numbered_line(200), hops => hops.size > 13) == copy all[..14]
+  expect parse_line(numbered_line(200), hops => hops.size > 16) == copy all[..26]
 }
 
 test "a huge entry beyond the hops that are needed isn't given to Go" {
   line = "10.0.1.5 1:" + "\x01".repeat(100_000) + ", 203.0.113.9"
-  _ = parse(line, hops => hops.size >= 2)
+  _ = parse_line(line, hops => hops.size >= 2)
   expect Netip.parse_hops.calls.flat_map(call => call.args.texts).map(text => text.size) == [8, 11]
 }
 
@@ -80,7 +84,7 @@ test "the work depends on the hops that are needed, and not on what's beyond" (
 ) {
   near = needed.flat_map(run => List.filled(run.count, "n".repeat(run.length)))
   far = forged.flat_map(run => List.filled(run.count, "f".repeat(run.length)))
-  _ = parse("::1 " + (far + near).join(","), hops => hops.size > near.size)
+  _ = parse_line("::1 " + (far + near).join(","), hops => hops.size > near.size)
 
   // Each entry is counted with its separator, so that empty ones aren't free.
   needed_bytes = "::1 ".size + near.sum(text => text.size + 1)

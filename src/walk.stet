@@ -59,25 +59,27 @@ pub fn walk(settings: Settings, hops: [Hop]) -> Verdict {
 // for a blank line or a comment.
 pub fn read_hops(line: [u8], all_settings: [Settings]) -> List<Hop>? {
   claim (result is none) == chain.is_blank_or_comment(line)
-  claim if result is some(hops) { hops.size > 0 and chain.are_nearest_hops(line, hops) }
+  claim if result is some(hops) {
+    hops.size > 0 and chain.are_nearest_hops(chain.plain_entries(line), hops)
+  }
+
   claim if result is some(hops) {
     every settings in all_settings { stand_for_the_line(settings, hops, line) }
   }
 
-  request = chain.parse(line, hops => all_settings.all(settings => is_settled(settings, hops)))
-  if request is some(hops) {
-    prove every settings in all_settings { stand_for_the_line(settings, hops, line) } by {
-      whole_or_settled_is_enough(settings, hops, line)
-    }
+  fields = try chain.plain_fields(line)
+  hops = chain.parse(fields, nearest => all_settings.all(settings => is_settled(settings, nearest)))
+  prove every settings in all_settings { stand_for_the_line(settings, hops, line) } by {
+    whole_or_settled_is_enough(settings, hops, line)
   }
 
-  request
+  hops
 }
 
 // The verdict is the whole line's, whatever the entries that weren't read would have been.
 pub spec fn stand_for_the_line(settings: Settings, hops: [Hop], line: [u8]) -> Bool {
   every whole: List<Hop> {
-    if whole.size == chain.entries(line).size
+    if whole.size == chain.plain_entries(line).size
         and hops.is_prefix_of(whole)
         and walk(settings, whole) returns verdict {
       walk(settings, hops) == verdict
@@ -189,11 +191,11 @@ pub proof fn settled_hops_are_enough(settings: Settings, hops: [Hop], count: Siz
 }
 
 proof fn whole_or_settled_is_enough(settings: Settings, hops: [Hop], line: [u8]) {
-  require hops.size == chain.entries(line).size or is_settled(settings, hops)
+  require hops.size == chain.plain_entries(line).size or is_settled(settings, hops)
   claim stand_for_the_line(settings, hops, line)
 
   prove every whole: List<Hop> {
-    if whole.size == chain.entries(line).size
+    if whole.size == chain.plain_entries(line).size
         and hops.is_prefix_of(whole)
         and walk(settings, whole) returns verdict {
       walk(settings, hops) == verdict

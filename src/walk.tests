@@ -11,7 +11,8 @@ const three_tiers = `
 // Gives the client, the kind of stop and the route's names.
 fn outcome(line: Str, source: Str = three_tiers) -> Text {
   settings = Settings.new(proxies.parse(source))
-  verdict = walk(settings, chain.parse(line, _ => false) else panic("not a request"))
+  fields = chain.plain_fields(line) else panic("not a request")
+  verdict = walk(settings, chain.parse(fields, _ => false))
   client = verdict.client().map(found => "{found}") else "unknown"
   stop = match verdict.stop {
     :not_a_proxy(_) => "not_a_proxy"
