@@ -1,0 +1,82 @@
+fn shown_pieces(text: Str) -> Text { cut(text).map(piece => piece.utf8_lossy()).join("|") }
+
+test "text is cut at its quotes" {
+  expect shown_pieces(`a "b" ""`) == "a |b| ||"
+  expect shown_pieces("") == ""
+}
+
+test "a backslash and the byte after it never cut" {
+  expect shown_pieces(`a\"b"c`) == `a\"b|c`
+  expect shown_pieces(`a\\"b`) == `a\\|b`
+  expect shown_pieces(`a\\\"b\x22"`) == `a\\\"b\x22|`
+  expect shown_pieces(`"\`) == `|\`
+}
+
+// Gives the positions of the peer's piece and the header's.
+fn places(text: Str) -> (Int, Int) {
+  format = LogFormat.parse(text)
+  (format.peer_at, format.header_at)
+}
+
+const header = `"$http_x_forwarded_for"`
+
+test "main is the stock format" {
+  stock = `$remote_addr - $remote_user [$time_local] "$request" $status $body_bytes_sent `
+    + `"$http_referer" "$http_user_agent" "$http_x_forwarded_for"`
+  expect LogFormat.parse("main") == LogFormat.parse(stock)
+  expect places("main") == (0, 7)
+}
+
+test "the first place counts, and a mention that isn't one is passed over" {
+  expect places(`$remote_addr "$remote_addr" ` + header + header) == (0, 3)
+  expect places(`$remote_addr:1 "$remote_addr" "$remote_addr" ` + header) == (1, 5)
+  expect places(`$remote_addr " $http_x_forwarded_for" ` + header) == (0, 3)
+  expect places(`"a"$remote_addr` + header) == (2, 3)
+}
+
+test "the peer is $realip_remote_addr if the format has that anywhere" {
+  expect places("$remote_addr " + header + ` "$realip_remote_addr"`) == (3, 1)
+  expect places(`$realip_remote_addr "$remote_addr" ` + header) == (0, 3)
+
+  mention = each("", " peer=", "$", `\`, "$a") + "$realip_remote_addr" + each("", ":80", "$a", "é")
+  expect places("$remote_addr " + header + mention) fails Missing {
+    peer: "$realip_remote_addr",
+    header: none,
+  }
+}
+
+test "a longer name is another variable" {
+  other = "$realip_remote_addr" + each("s", "S", "2", "_")
+  expect places("$remote_addr {header} \"{other}\" realip_remote_addr") == (0, 1)
+}
+
+test "a format with no place for the header is refused" {
+  rest = each(
+    `"$http_user_agent"`,
+    `$http_x_forwarded_for`,
+    `"$http_x_forwarded_for`,
+    `"a" $http_x_forwarded_for"`,
+    `"$http_x_forwarded_for2"`,
+    `"$http_x_forwarded_for, $remote_addr"`,
+    `\"$http_x_forwarded_for\"`,
+  )
+
+  expect places("$remote_addr " + rest) fails Missing {
+    peer: none,
+    header: "$http_x_forwarded_for",
+  }
+}
+
+test "so is one with no place for the peer" {
+  start = each("", "$remote_addr", "$remote_addr\t", " $remote_addr ", "$remote_address ")
+  expect places(
+    start + header + each("", "$remote_addr", ` "$remote_addr:$remote_port"`)
+  ) fails Missing { peer: "$remote_addr", header: none }
+}
+
+test "one with neither is refused for both" {
+  expect places(each("", "combined", "main ")) fails Missing {
+    peer: "$remote_addr",
+    header: "$http_x_forwarded_for",
+  }
+}
