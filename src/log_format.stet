@@ -1,4 +1,5 @@
 // Finds the peer and the header in an access log, by the text of nginx's log_format.
+import ./chain { Fields }
 
 // nginx's stock format, which the word `main` stands for.
 const main_format = `$remote_addr - $remote_user [$time_local] "$request" $status `
@@ -28,6 +29,25 @@ pub fn LogFormat.parse(argument: [u8]) -> LogFormat {
   }
 
   LogFormat { pieces, peer_at, header_at }
+}
+
+// Returns none if the line doesn't fit. It's cut only as far as the format goes, so a line of a
+// million quotes takes no memory.
+pub fn LogFormat.fields(self, line: [u8]) -> Fields? {
+  var peer = line.cut(' ').0, header = line[..0], rest = line
+  for at, wanted in @pieces {
+    end = piece_end(rest)
+    piece = rest[..end]
+    is_last = at == @pieces.size - 1
+    if (end == rest.size) != is_last { return none }
+    if not wanted.has('$') and piece != wanted { return none }
+
+    if at == @peer_at and at > 0 { peer = piece }
+    if at == @header_at and piece != "-" { header = piece }
+    if not is_last { rest = rest[end + 1..] }
+  }
+
+  Fields { peer, header }
 }
 
 // nginx's realip module rewrites $remote_addr from a header, and keeps the true peer in the other.

@@ -80,3 +80,57 @@ test "one with neither is refused for both" {
     header: "$http_x_forwarded_for",
   }
 }
+
+// Gives the peer and the header, or none if the line doesn't fit.
+fn found(format: Str, line: [u8]) -> Text? {
+  parsed = LogFormat.parse(format)
+  fields = try parsed.fields(line)
+  "{fields.peer.utf8_lossy()}|{fields.header.utf8_lossy()}"
+}
+
+const leading = `$remote_addr "$http_user_agent" "$http_x_forwarded_for"`
+const quoted = `ip="$remote_addr" $status "$http_x_forwarded_for";`
+
+test "the header is its whole piece, and so is a quoted peer" {
+  expect found(quoted, `ip="::1" 200 "::3, ::2";`) == "::1|::3, ::2"
+  expect found(quoted, `ip=" ::1 ::2" 200 " \x22\"\\ ";`) == ` ::1 ::2| \x22\"\\ `
+  expect found(quoted, `ip="" 200 "";`) == "|"
+}
+
+test "a peer that begins the format is what's before the line's first space" {
+  expect found(leading, `::1 ::2 "a" "::3"`) == "::1|::3"
+  expect found(leading, "::1\t::2 \"a\" \"::3\"") == "::1\t::2|::3"
+  expect found(leading, ` ::1 "a" "::3"`) == "|::3"
+  expect found(leading, `::1"a b" "::3"`) == `::1"a|::3`
+  expect found("$remote_addr " + header, `::1"::3"`) == `::1"::3"|::3`
+}
+
+test "only a header of just - means that none was sent" {
+  expect found(quoted, `ip="-" 200 "-";`) == "-|"
+
+  sent = each(" -", "- ", "--", "-, ::2", "::2,-")
+  expect found(leading, "::1 \"-\" \"{sent}\"") == "::1|{sent}"
+}
+
+test "a line doesn't fit with too few pieces or too many" {
+  line = each(
+    `::1`,
+    `::1 "::3"`,
+    `::1 "a" "::3`,
+    `::1 "a" "::3\"`,
+    `::1 "a" "::3""`,
+    `::1 "a" "b" "::3"`,
+  )
+  expect found(leading, line) is none
+}
+
+test "nor if a piece that has no $ differs at all" {
+  expect found(leading, each(`::1 "a"  "::3"`, `::1 "a""::3"`, `::1 "a" "::3" `)) is none
+  expect found(quoted, each(`IP="::1" 200 "::3";`, ` ip="::1" 200 "::3";`, `ip="::1" 200 "::3"`))
+    is none
+}
+
+test "a piece that has a $ may hold any bytes, even if it has no variable" {
+  expect found(quoted, concat([`ip="::1"`, [0, 0xff], `"::3";`])) == "::1|::3"
+  expect found(leading + " 5$", `::1 "a" "::3"` + each("", "x", `\`)) == "::1|::3"
+}
