@@ -1,7 +1,6 @@
 // Finds the requests that new settings would attribute differently.
-import ./chain { Hop }
 import ./proxies { Settings }
-import ./walk { Verdict }
+import ./walk { Request, Verdict }
 
 pub data Change { before: Verdict, after: Verdict }
 
@@ -25,25 +24,34 @@ pub fn Tally.new() -> Tally {
 pub fn Tally.is_mostly_known(self) -> Bool { @requests - @unknown > @unknown }
 
 // Counts one request, and returns both of its verdicts if its client would change.
-pub fn Tally.compare(edit self, current: Settings, proposed: Settings, hops: [Hop]) -> Change? {
+pub fn Tally.compare(
+  edit self,
+  current: Settings,
+  proposed: Settings,
+  request: Request,
+) -> Change? {
   claim (result is none)
-    == (walk.walk(current, hops).client() == walk.walk(proposed, hops).client())
+    == (request.verdict(current).client() == request.verdict(proposed).client())
   claim if result is some(change) {
-    change.before == walk.walk(current, hops) and change.after == walk.walk(proposed, hops)
+    change.before == request.verdict(current) and change.after == request.verdict(proposed)
   }
 
   claim @requests == old @requests + 1
   claim @changed == old @changed + (if result is none { 0 } else { 1 })
   spec stays_unknown =
-    walk.walk(current, hops).client() is none and walk.walk(proposed, hops).client() is none
+    request.verdict(current).client() is none and request.verdict(proposed).client() is none
   claim @unknown == old @unknown + (if stays_unknown { 1 } else { 0 })
 
-  // **No false all-clear.** A line that doesn't begin with an address is counted as unknown,
-  // whatever the settings are.
-  claim if hops.first() is some(:malformed(_)) { @unknown == old @unknown + 1 }
+  // **No false all-clear.** A line whose peer isn't an address, or that doesn't fit the log format,
+  // is counted as unknown, whatever the settings are.
+  claim if request is :hops(hops) and hops.first() is some(:malformed(_)) {
+    @unknown == old @unknown + 1
+  }
 
-  before = walk.walk(current, hops)
-  after = walk.walk(proposed, hops)
+  claim if request is :misfit { @unknown == old @unknown + 1 }
+
+  before = request.verdict(current)
+  after = request.verdict(proposed)
   @requests += 1
   if before.client() == after.client() {
     if before.client() is none { @unknown += 1 }

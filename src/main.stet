@@ -1,23 +1,31 @@
-// realclient trace PROXIES [REQUESTS]
-// realclient diff OLD NEW [REQUESTS]
+// realclient trace [--log-format FORMAT] PROXIES [REQUESTS]
+// realclient diff [--log-format FORMAT] OLD NEW [REQUESTS]
 //
 // Reads the files and writes the report. The rules are in walk.stet.
 import cli
 import io
 import system
-import ./chain { Hop }
 import ./comparison { Tally }
+import ./log_format { LogFormat }
 import ./proxies { Settings }
 import ./report
-import ./walk
+import ./walk { Request }
 
 // Works out which address in a forwarding chain can be believed.
 // Each line of REQUESTS, or of standard input, is a peer's address and then its X-Forwarded-For.
+// With --log-format, it's a line of an nginx access log.
 type Command =
-  | trace(proxies: cli.File, requests: cli.File?)            // show each request's client, and why
-  | diff(old: cli.File, new: cli.File, requests: cli.File?)  // show whose client would change
+  // show each request's client, and why
+  | trace(proxies: cli.File, requests: cli.File?, Options)
+  // show whose client would change
+  | diff(old: cli.File, new: cli.File, requests: cli.File?, Options)
+
+data Options {
+  log_format: cli.AnyText?,  // read an access log: the text of nginx's log_format, or main
+}
 
 Command is cli.Cli
+Options is cli.Cli { log_format as "--log-format FORMAT" }
 
 const exit_changed: u8 = 1
 const exit_trouble: u8 = 2
@@ -33,47 +41,62 @@ fn read_settings(file: cli.File) -> Settings {
   Settings.new(listed)
 }
 
-// Passes each request's line number and hops to `handle`, holding only one line at a time. The
-// hops go at least as far as a walk would under any of the settings.
+fn read_format(options: Options) -> LogFormat? {
+  argument = try options.log_format
+  LogFormat.parse(system.raw_name_bytes(argument.text()))
+}
+
+// Passes each request and its line number to `handle`, holding only one line at a time. The hops go
+// at least as far as a walk would under any of the settings.
 fn for_each_request(
   file: cli.File?,
+  format: LogFormat?,
   all_settings: [Settings],
-  handle: fn(Int, [Hop]) fails io.Error,
+  handle: fn(Int, Request) fails io.Error,
 ) {
   var line_number = 0
   io.reader_or_stdin(file?.path()).each_line(line => {
     line_number += 1
-    if walk.read_hops(line, all_settings) is some(hops) { handle(line_number, hops) }
+    if walk.read_request(line, format, all_settings) is some(request) {
+      handle(line_number, request)
+    }
   })
 }
 
-fn trace_requests(settings: Settings, requests: cli.File?) {
+fn trace_requests(settings: Settings, requests: cli.File?, format: LogFormat?) {
   // Each verdict that's shown is that of the whole line that was just read.
   claim before report.describe(verdict) {
-    last walk.read_hops(line, _) returned some(hops)
-      and verdict == walk.walk(settings, hops)
-      and walk.stand_for_the_line(settings, hops, line)
+    last walk.read_request(line, _, _) returned some(request)
+      and verdict == request.verdict(settings)
+      and walk.stands_for_the_line(settings, request, line, format)
   }
 
-  io.with_stdout(add => for_each_request(requests, [copy settings], (line_number, hops) => {
-    add("line {line_number}: {report.describe(walk.walk(settings, hops))}\n")
-  }))
+  io.with_stdout(add => {
+    for_each_request(requests, format, [copy settings], (line_number, request) => {
+      add("line {line_number}: {report.describe(request.verdict(settings))}\n")
+    })
+  })
 }
 
-fn compare_requests(current: Settings, proposed: Settings, requests: cli.File?) -> Tally {
+fn compare_requests(
+  current: Settings,
+  proposed: Settings,
+  requests: cli.File?,
+  format: LogFormat?,
+) -> Tally {
   // Each line is read far enough for both settings, and those are the ones that are compared.
   claim before Tally.compare(_, first, second, compared) {
     identical(first, current)
       and identical(second, proposed)
-      and last walk.read_hops(line, _) returned some(hops)
-      and compared == hops
-      and walk.stand_for_the_line(current, hops, line)
-      and walk.stand_for_the_line(proposed, hops, line)
+      and last walk.read_request(line, _, _) returned some(request)
+      and compared == request
+      and walk.stands_for_the_line(current, request, line, format)
+      and walk.stands_for_the_line(proposed, request, line, format)
   }
 
   // Every request is compared, and as many changes are shown as are counted.
   claim if succeeds {
-    result.requests == walk.read_hops.calls.count(call => call.result is some(some(_)))
+    result.requests == walk.read_request.calls.count(call => call.result is some(some(_)))
   }
 
   claim if succeeds { result.changed == report.describe_change.calls.size }
@@ -92,8 +115,8 @@ fn compare_requests(current: Settings, proposed: Settings, requests: cli.File?) 
 
   var tally = Tally.new()
   io.with_stdout(add => {
-    for_each_request(requests, [copy current, copy proposed], (line_number, hops) => {
-      if tally.compare(current, proposed, hops) is some(change) {
+    for_each_request(requests, format, [copy current, copy proposed], (line_number, request) => {
+      if tally.compare(current, proposed, request) is some(change) {
         add("line {line_number}: {report.describe_change(change)}\n")
       }
     })
@@ -105,14 +128,14 @@ fn compare_requests(current: Settings, proposed: Settings, requests: cli.File?) 
 }
 
 spec fn no_client_changed() -> Bool {
-  every Tally.compare(_, current, proposed, hops) returned _ {
-    walk.walk(current, hops).client() == walk.walk(proposed, hops).client()
+  every Tally.compare(_, current, proposed, request) returned _ {
+    request.verdict(current).client() == request.verdict(proposed).client()
   }
 }
 
 spec fn some_client_was_known() -> Bool {
-  any Tally.compare(_, current, _, hops) returned _ {
-    walk.walk(current, hops).client() is not none
+  any Tally.compare(_, current, _, request) returned _ {
+    request.verdict(current).client() is not none
   }
 }
 
@@ -131,12 +154,14 @@ fn run(command: Command) -> u8 {
   }
 
   match command {
-    :trace(settings, requests) => {
-      trace_requests(read_settings(settings), requests)
+    :trace(settings, requests, options) => {
+      format = read_format(options)
+      trace_requests(read_settings(settings), requests, format)
       0
     }
-    :diff(current, proposed, requests) => {
-      tally = compare_requests(read_settings(current), read_settings(proposed), requests)
+    :diff(current, proposed, requests, options) => {
+      format = read_format(options)
+      tally = compare_requests(read_settings(current), read_settings(proposed), requests, format)
       if tally.changed > 0 { return exit_changed }
       if tally.is_mostly_known() { return 0 }
       io.report(exit_trouble, "realclient: too few requests with a known client to compare")
@@ -149,6 +174,7 @@ fn main() -> u8 {
   run(command) catch e {
     message = match e {
       BadSettings(bad) => "{bad.file}: {bad.message}"
+      log_format.Missing(missing) => report.describe_missing(missing)
       io.Error(failure) => "{failure.unquoted()}"
     }
 

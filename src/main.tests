@@ -1,4 +1,5 @@
 // These tests run the real main on a simulated machine.
+import shlex
 import server/scenarios { CommandResult, run_command, start_command, write_file }
 
 const current: [u8] = embed "../examples/current.json"
@@ -360,6 +361,170 @@ test "a reader that goes away ends the tool with 141" with scenarios {
     process = start_command("trace current requests")
     process.close_output()
     expect process.wait_for_exit(1m) == 141
+  })
+}
+
+// A line in the format `main`.
+fn logged(peer: Str, header: Str, agent: Str = "curl/8.5.0") -> Text {
+  "{peer} - - [06/Jan/2027:10:00:00 +0000] \"GET / HTTP/1.1\" 200 5 \"-\" \"{agent}\" \"{header}\""
+}
+
+fn trace_log(format: Str, input: [u8]) -> CommandResult {
+  run_command(shlex.join(["trace", "--log-format", format, "current"]), input: input)
+}
+
+const via_cdn = "203.0.113.9, 198.51.100.7"
+const believed = "203.0.113.9 (not a proxy); trusted: cdn 198.51.100.7 > balancer 10.0.1.5"
+const from_balancer = "10.0.1.5 (end of chain); trusted: balancer 10.0.1.5"
+const misfit = "unknown (doesn't fit the log format); trusted: none"
+
+test "an access log is read as it is" with scenarios {
+  log = each("", "\u{feff}") + printed([
+    logged("10.0.1.5", via_cdn),
+    logged("10.0.1.5", "-"),
+    logged("::ffff:10.0.1.5", each("", " \t")),
+    "",
+    logged("10.0.1.5", "-, 198.51.100.7"),
+    logged("192.0.2.4", "6.6.6.6") + "\r",
+    logged("unix:", via_cdn),
+    logged("-", via_cdn),
+    logged("#", via_cdn),
+  ])
+
+  stdout = printed([
+    "line 1: {believed}",
+    "line 2: {from_balancer}",
+    "line 3: {from_balancer}",
+    `line 5: unknown (malformed hop "-"); trusted: cdn 198.51.100.7 > balancer 10.0.1.5`,
+    "line 6: 192.0.2.4 (not a proxy); trusted: none",
+    `line 7: unknown (malformed hop "unix:"); trusted: none`,
+    `line 8: unknown (malformed hop "-"); trusted: none`,
+    `line 9: unknown (malformed hop "#"); trusted: none`,
+  ])
+
+  with_tool(() => {
+    write_file("access.log", log)
+    expect run_command("trace --log-format main current access.log") == CommandResult { stdout }
+  })
+}
+
+test "an escaped quote stays in its field, and escapes aren't undone" with scenarios {
+  input = printed([
+    logged("10.0.1.5", via_cdn, agent: `x\x22 \x226.6.6.6`).replace("- - [", "- a b] [c ["),
+    logged("10.0.1.5", via_cdn, agent: `x\" \"6.6.6.6\\`).replace("GET /", `GET /\"`),
+    logged("10.0.1.5", `\" \"6.6.6.6\\, ` + via_cdn),
+    logged("10.0.1.5", `203.0.113.9\x2C 198.51.100.7`),
+    logged("10.0.1.5", `fe80::1%a\x62`),
+  ])
+
+  stdout = printed([
+    "line 1: {believed}",
+    "line 2: {believed}",
+    "line 3: {believed}",
+    `line 4: unknown (malformed hop "203.0.113.9\\x2C 198.51.100.7"); trusted: balancer 10.0.1.5`,
+    `line 5: unknown (malformed hop "fe80::1%a\\x62"); trusted: balancer 10.0.1.5`,
+  ])
+
+  with_tool(() => { expect trace_log("main", input) == CommandResult { stdout } })
+}
+
+test "a line that doesn't fit has no client, and the run goes on" with scenarios {
+  input = printed([
+    logged("10.0.1.5", via_cdn),
+    logged("10.0.1.5", "-", agent: "6.6.6.6").trim_suffix(` "-"`),
+    "# rotated",
+    logged("10.0.1.5", via_cdn) + " 0.004",
+    logged("192.0.2.4", "-").trim_suffix(` "-"`),
+    " \t",
+  ]) + logged("10.0.1.5", via_cdn).trim_suffix("\"")
+
+  stdout = "line 1: {believed}\n" + [2, 3, 4, 5, 7].map(n => "line {n}: {misfit}\n").join("")
+  with_tool(() => { expect trace_log("main", input) == CommandResult { stdout } })
+}
+
+test "a format may write JSON" with scenarios {
+  format =
+    `{"ua":"$http_user_agent","xff":"$http_x_forwarded_for","status":$status,"ip":"$remote_addr"}`
+  input = printed([
+    `{"ua":"\",\"xff\":\"6.6.6.6","xff":"203.0.113.9, 198.51.100.7","status":200,"ip":"10.0.1.5"}`,
+    `{"ua":"","xff":"","status":200,"ip":"10.0.1.5"}`,
+    `{"xff":"203.0.113.9","ua":"6.6.6.6","status":200,"ip":"10.0.1.5"}`,
+    `{"ua":"","xff":"","status":200,"ip":"10.0.1.5 6.6.6.6"}`,
+    `{"ua":"","xff":"","status":200,"ip":""}`,
+  ])
+
+  stdout = printed([
+    "line 1: {believed}",
+    "line 2: {from_balancer}",
+    "line 3: {misfit}",
+    `line 4: unknown (malformed hop "10.0.1.5 6.6.6.6"); trusted: none`,
+    `line 5: unknown (malformed hop ""); trusted: none`,
+  ])
+
+  with_tool(() => { expect trace_log(format, input) == CommandResult { stdout } })
+}
+
+test "a rewritten $remote_addr isn't the peer, and a user can't start a comment" with scenarios {
+  start = each("", "--")  // A format may look like an option.
+  format = start + `$remote_user $remote_addr "$http_x_forwarded_for" "$realip_remote_addr"`
+  input =
+    ["-", "# me"].map(user => "{start}{user} 203.0.113.9 \"{via_cdn}\" \"10.0.1.5\"\n").join("")
+  with_tool(() => {
+    expect trace_log(format, input)
+      == CommandResult { stdout: "line 1: {believed}\nline 2: {believed}\n" }
+  })
+}
+
+test "a format without the peer or the header is refused, with its name" with scenarios {
+  peer = "alone between two quotes, or at its start with a space after it"
+  header = "$http_x_forwarded_for alone between two quotes"
+  (format, needs) = each(
+    (`$remote_addr "$http_x_forwarded_for" peer=$realip_remote_addr`, "$realip_remote_addr {peer}"),
+    (`[$remote_addr] "$http_x_forwarded_for"`, "$remote_addr {peer}"),
+    (`$remote_addr "$http_user_agent"`, "{header}"),
+    ("", "$remote_addr {peer}, and {header}"),
+  )
+
+  command = each("trace current", "diff current proposed") + each("", " missing")
+  with_tool(() => {
+    input = "203.0.113.9 \"{via_cdn}\" peer=10.0.1.5\n"
+    expect run_command("{command} {shlex.join(["--log-format", format])}", input: input)
+      == trouble("the log format needs {needs}")
+  })
+}
+
+test "diff reads a log too, and counts a line that doesn't fit as unknown" with scenarios {
+  input = printed([
+    logged("10.0.1.5", via_cdn),
+    logged("10.0.1.5", "203.0.113.9, 198.51.100.200"),
+    "10.0.1.5 203.0.113.9, 198.51.100.200",
+    logged("10.0.1.5", "-"),
+  ])
+
+  stdout = printed([
+    "line 2: 203.0.113.9 -> 198.51.100.200",
+    "  old: 203.0.113.9 (not a proxy); trusted: cdn 198.51.100.200 > balancer 10.0.1.5",
+    "  new: 198.51.100.200 (not a proxy); trusted: balancer 10.0.1.5",
+    "1 of 4 requests would be attributed differently; 1 would still have an unknown client",
+  ])
+
+  with_tool(() => {
+    expect run_command("diff --log-format main current proposed", input: input)
+      == CommandResult { exit_code: 1, stdout }
+  })
+}
+
+test "direct visitors don't give an all-clear to a log in another format" with scenarios {
+  input = printed([
+    logged("192.0.2.4", "-").trim_suffix(` "-"`),
+    logged("192.0.2.5", "-").trim_suffix(` "-"`),
+    logged("192.0.2.6", "-"),
+  ])
+
+  stdout = "0 of 3 requests would be attributed differently; 2 would still have an unknown client\n"
+  with_tool(() => {
+    expect run_command("diff --log-format main current proposed", input: input)
+      == too_few_known(stdout)
   })
 }
 

@@ -2,6 +2,7 @@
 import json
 import printf
 import ./comparison { Change, Tally }
+import ./log_format { Missing }
 import ./proxies
 import ./walk { Trusted, Verdict }
 
@@ -25,6 +26,16 @@ pub fn summarize(tally: Tally) -> Text {
   "{summary}; {tally.unknown.with_commas()} would still have an unknown client"
 }
 
+pub fn describe_missing(missing: Missing) -> Text {
+  var needs = List<Text>()
+  if missing.peer is some(peer) {
+    needs.push("{peer} alone between two quotes, or at its start with a space after it")
+  }
+
+  if missing.header is some(header) { needs.push("{header} alone between two quotes") }
+  "the log format needs {needs.join(", and ")}"
+}
+
 fn client(verdict: Verdict) -> Text {
   if verdict.client() is some(found) { "{found}" } else { "unknown" }
 }
@@ -35,6 +46,7 @@ fn reason(verdict: Verdict) -> Text {
     :off_route(_) => "may not forward to {last_receiver(verdict)}"
     :malformed(text) => "malformed hop {json.quote(text.utf8_lossy())}"
     :end_of_chain => "end of chain"
+    :misfit => "doesn't fit the log format"
   }
 }
 

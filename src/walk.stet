@@ -1,7 +1,11 @@
 // Walks a chain backward from the server, to find who can be believed. Hops are nearest first.
 import ./address { Address }
 import ./chain { Hop }
+import ./log_format { LogFormat }
 import ./proxies { Proxy, Settings, server }
+
+// What's read from one line. A misfit is a line of a log that doesn't fit its format.
+pub type Request = hops(List<Hop>) | misfit
 
 // A hop that's trusted, with the names of all the proxies that it may be.
 pub data Trusted { address: Address, names: List<Text> }
@@ -11,6 +15,7 @@ pub type Stop =
   | off_route(Address)  // It's a proxy, but may not forward to whoever received from it.
   | malformed(List<u8>)
   | end_of_chain
+  | misfit  // There was no chain to walk.
 
 // `route` is nearest first, and `stop` is about the hop that comes next.
 pub data Verdict { route: List<Trusted>, stop: Stop }
@@ -20,8 +25,18 @@ pub data Verdict { route: List<Trusted>, stop: Stop }
 pub fn Verdict.client(self) -> Address? {
   match @stop {
     :not_a_proxy(sender) | :off_route(sender) => sender
-    :malformed(_) => none
+    :malformed(_) | :misfit => none
     :end_of_chain => @route.last()?.address
+  }
+}
+
+pub fn Request.verdict(self, settings: Settings) -> Verdict {
+  // **Never guessed at.** A line that doesn't fit has no client, and nothing in it is trusted.
+  claim if self is :misfit { result.client() is none and result.route.size == 0 }
+
+  match self {
+    :hops(hops) => walk(settings, hops)
+    :misfit => Verdict { route: [], stop: :misfit }
   }
 }
 
@@ -55,31 +70,63 @@ pub fn walk(settings: Settings, hops: [Hop]) -> Verdict {
   Verdict { route, stop: :end_of_chain }
 }
 
-// Reads a line's hops at least as far as a walk would go under any of the settings. Returns none
-// for a blank line or a comment.
-pub fn read_hops(line: [u8], all_settings: [Settings]) -> List<Hop>? {
-  claim (result is none) == chain.is_blank_or_comment(line)
-  claim if result is some(hops) {
-    hops.size > 0 and chain.are_nearest_hops(chain.plain_entries(line), hops)
+// Reads a line's hops at least as far as a walk would go under any of the settings. The line is a
+// log's if there's a format. Returns none for a blank line or a comment, and a log has no comments.
+pub fn read_request(line: [u8], format: LogFormat?, all_settings: [Settings]) -> Request? {
+  claim (result is none)
+    == if format is none { chain.is_blank_or_comment(line) } else { chain.is_all_blank(line) }
+  claim if result is some(:hops(hops)) {
+    entries(line, format) is some(all) and hops.size > 0 and chain.are_nearest_hops(all, hops)
   }
 
-  claim if result is some(hops) {
-    every settings in all_settings { stand_for_the_line(settings, hops, line) }
+  claim if result is some(request) {
+    every settings in all_settings { stands_for_the_line(settings, request, line, format) }
   }
 
-  fields = try chain.plain_fields(line)
+  if format is some(log) {
+    if chain.is_blank(line) { return none }
+    fields = log.fields(line) else return Request.misfit
+    Request.hops(read_hops(fields, all_settings))
+  } else {
+    Request.hops(read_hops(try chain.plain_fields(line), all_settings))
+  }
+}
+
+fn read_hops(fields: chain.Fields, all_settings: [Settings]) -> List<Hop> {
+  claim result.size > 0 and chain.are_nearest_hops(fields.entries(), result)
+  claim every settings in all_settings { stand_for(settings, result, fields.entries()) }
+
   hops = chain.parse(fields, nearest => all_settings.all(settings => is_settled(settings, nearest)))
-  prove every settings in all_settings { stand_for_the_line(settings, hops, line) } by {
-    whole_or_settled_is_enough(settings, hops, line)
+  prove every settings in all_settings { stand_for(settings, hops, fields.entries()) } by {
+    whole_or_settled_is_enough(settings, hops, fields.entries())
   }
 
   hops
 }
 
-// The verdict is the whole line's, whatever the entries that weren't read would have been.
-pub spec fn stand_for_the_line(settings: Settings, hops: [Hop], line: [u8]) -> Bool {
+// A line's entries, nearest first, or none if it doesn't fit the format.
+spec fn entries(line: [u8], format: LogFormat?) -> [[u8]]? {
+  log = format else return chain.plain_entries(line)
+  log.fields(line)?.entries()
+}
+
+// The request is a misfit just if the line doesn't fit, and otherwise has enough of its hops.
+pub spec fn stands_for_the_line(
+  settings: Settings,
+  request: Request,
+  line: [u8],
+  format: LogFormat?,
+) -> Bool {
+  match request {
+    :hops(hops) => entries(line, format) is some(all) and stand_for(settings, hops, all)
+    :misfit => entries(line, format) is none
+  }
+}
+
+// The verdict is the whole chain's, whatever the entries that weren't read would have been.
+spec fn stand_for(settings: Settings, hops: [Hop], all: [[u8]]) -> Bool {
   every whole: List<Hop> {
-    if whole.size == chain.plain_entries(line).size
+    if whole.size == all.size
         and hops.is_prefix_of(whole)
         and walk(settings, whole) returns verdict {
       walk(settings, hops) == verdict
@@ -148,6 +195,7 @@ spec fn is_stop(proxies: [Proxy], hops: [Hop], route: [Trusted], stop: Stop) -> 
       and allowed_senders(proxies, sender, receivers_of(route, route.size)).size == 0
     :malformed(text) => next == :malformed(text)
     :end_of_chain => next is none
+    :misfit => false
   }
 }
 
@@ -190,12 +238,12 @@ pub proof fn settled_hops_are_enough(settings: Settings, hops: [Hop], count: Siz
   nothing_beyond_matters(settings, hops[..count], hops)
 }
 
-proof fn whole_or_settled_is_enough(settings: Settings, hops: [Hop], line: [u8]) {
-  require hops.size == chain.plain_entries(line).size or is_settled(settings, hops)
-  claim stand_for_the_line(settings, hops, line)
+proof fn whole_or_settled_is_enough(settings: Settings, hops: [Hop], all: [[u8]]) {
+  require hops.size == all.size or is_settled(settings, hops)
+  claim stand_for(settings, hops, all)
 
   prove every whole: List<Hop> {
-    if whole.size == chain.plain_entries(line).size
+    if whole.size == all.size
         and hops.is_prefix_of(whole)
         and walk(settings, whole) returns verdict {
       walk(settings, hops) == verdict

@@ -19,6 +19,7 @@ fn outcome(line: Str, source: Str = three_tiers) -> Text {
     :off_route(_) => "off_route"
     :malformed(_) => "malformed"
     :end_of_chain => "end_of_chain"
+    :misfit => "misfit"
   }
 
   "{client} {stop} [{verdict.route.map(trusted => trusted.names.join("|")).join(" ")}]"
