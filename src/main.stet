@@ -7,6 +7,7 @@ import io
 import system
 import ./comparison { Tally }
 import ./log_format { LogFormat }
+import ./misfits { Misfits }
 import ./proxies { Settings }
 import ./report
 import ./walk { Request }
@@ -52,18 +53,25 @@ fn for_each_request(
   file: cli.File?,
   format: LogFormat?,
   all_settings: [Settings],
+  edit misfits: Misfits,
   handle: fn(Int, Request) fails io.Error,
 ) {
   var line_number = 0
   io.reader_or_stdin(file?.path()).each_line(line => {
     line_number += 1
     if walk.read_request(line, format, all_settings) is some(request) {
+      if request is :misfit { misfits.add(line_number) }
       handle(line_number, request)
     }
   })
 }
 
-fn trace_requests(settings: Settings, requests: cli.File?, format: LogFormat?) {
+fn trace_requests(
+  settings: Settings,
+  requests: cli.File?,
+  format: LogFormat?,
+  edit misfits: Misfits,
+) {
   // Each verdict that's shown is that of the whole line that was just read.
   claim before report.describe(verdict) {
     last walk.read_request(line, _, _) returned some(request)
@@ -72,7 +80,7 @@ fn trace_requests(settings: Settings, requests: cli.File?, format: LogFormat?) {
   }
 
   io.with_stdout(add => {
-    for_each_request(requests, format, [copy settings], (line_number, request) => {
+    for_each_request(requests, format, [copy settings], edit misfits, (line_number, request) => {
       add("line {line_number}: {report.describe(request.verdict(settings))}\n")
     })
   })
@@ -83,6 +91,7 @@ fn compare_requests(
   proposed: Settings,
   requests: cli.File?,
   format: LogFormat?,
+  edit misfits: Misfits,
 ) -> Tally {
   // Each line is read far enough for both settings, and those are the ones that are compared.
   claim before Tally.compare(_, first, second, compared) {
@@ -115,7 +124,8 @@ fn compare_requests(
 
   var tally = Tally.new()
   io.with_stdout(add => {
-    for_each_request(requests, format, [copy current, copy proposed], (line_number, request) => {
+    both = [copy current, copy proposed]
+    for_each_request(requests, format, both, edit misfits, (line_number, request) => {
       if tally.compare(current, proposed, request) is some(change) {
         add("line {line_number}: {report.describe_change(change)}\n")
       }
@@ -153,20 +163,38 @@ fn run(command: Command) -> u8 {
     some_client_was_known() and no_client_changed()
   }
 
-  match command {
+  var misfits = Misfits.new()
+  exit_code: u8 = match command {
     :trace(settings, requests, options) => {
       format = read_format(options)
-      trace_requests(read_settings(settings), requests, format)
+      trace_requests(read_settings(settings), requests, format, edit misfits)
       0
     }
     :diff(current, proposed, requests, options) => {
       format = read_format(options)
-      tally = compare_requests(read_settings(current), read_settings(proposed), requests, format)
-      if tally.changed > 0 { return exit_changed }
-      if tally.is_mostly_known() { return 0 }
-      io.report(exit_trouble, "realclient: too few requests with a known client to compare")
+      tally = compare_requests(
+        read_settings(current),
+        read_settings(proposed),
+        requests,
+        format,
+        edit misfits,
+      )
+      conclude(tally)
     }
   }
+
+  if report.describe_misfits(misfits) is some(warning) {
+    Log.line("realclient: {system.unquoted_line(warning)}")
+  }
+
+  exit_code
+}
+
+// Returns diff's exit code.
+fn conclude(tally: Tally) -> u8 {
+  if tally.changed > 0 { return exit_changed }
+  if tally.is_mostly_known() { return 0 }
+  io.report(exit_trouble, "realclient: too few requests with a known client to compare")
 }
 
 fn main() -> u8 {

@@ -378,6 +378,11 @@ const believed = "203.0.113.9 (not a proxy); trusted: cdn 198.51.100.7 > balance
 const from_balancer = "10.0.1.5 (end of chain); trusted: balancer 10.0.1.5"
 const misfit = "unknown (doesn't fit the log format); trusted: none"
 
+fn misfit_warning(count: Int, first: Int) -> Text {
+  lines: Text = if count == 1 { "1 line doesn't" } else { "{count} lines don't" }
+  "realclient: {lines} fit the log format; the first is line {first}\n"
+}
+
 test "an access log is read as it is" with scenarios {
   log = each("", "\u{feff}") + printed([
     logged("10.0.1.5", via_cdn),
@@ -439,7 +444,10 @@ test "a line that doesn't fit has no client, and the run goes on" with scenarios
   ]) + logged("10.0.1.5", via_cdn).trim_suffix("\"")
 
   stdout = "line 1: {believed}\n" + [2, 3, 4, 5, 7].map(n => "line {n}: {misfit}\n").join("")
-  with_tool(() => { expect trace_log("main", input) == CommandResult { stdout } })
+  stderr = "realclient: 5 lines don't fit the log format; the first is line 2\n"
+  with_tool(() => {
+    expect trace_log("main", input) == CommandResult { stdout, stderr }
+  })
 }
 
 test "a format may write JSON" with scenarios {
@@ -461,7 +469,10 @@ test "a format may write JSON" with scenarios {
     `line 5: unknown (malformed hop ""); trusted: none`,
   ])
 
-  with_tool(() => { expect trace_log(format, input) == CommandResult { stdout } })
+  stderr = misfit_warning(1, first: 3)
+  with_tool(() => {
+    expect trace_log(format, input) == CommandResult { stdout, stderr }
+  })
 }
 
 test "a rewritten $remote_addr isn't the peer, and a user can't start a comment" with scenarios {
@@ -510,7 +521,7 @@ test "diff reads a log too, and counts a line that doesn't fit as unknown" with 
 
   with_tool(() => {
     expect run_command("diff --log-format main current proposed", input: input)
-      == CommandResult { exit_code: 1, stdout }
+      == CommandResult { exit_code: 1, stdout, stderr: misfit_warning(1, first: 3) }
   })
 }
 
@@ -522,9 +533,20 @@ test "direct visitors don't give an all-clear to a log in another format" with s
   ])
 
   stdout = "0 of 3 requests would be attributed differently; 2 would still have an unknown client\n"
+  stderr = too_few_known(stdout).stderr + misfit_warning(2, first: 1)
   with_tool(() => {
     expect run_command("diff --log-format main current proposed", input: input)
-      == too_few_known(stdout)
+      == CommandResult { exit_code: 2, stdout, stderr }
+  })
+}
+
+test "an all-clear still warns of a line that doesn't fit" with scenarios {
+  input =
+    printed([logged("10.0.1.5", via_cdn), logged("10.0.1.5", "-")]) + "\n".repeat(1000) + "junk"
+  stdout = "0 of 3 requests would be attributed differently; 1 would still have an unknown client\n"
+  with_tool(() => {
+    expect run_command("diff --log-format main current proposed", input: input)
+      == CommandResult { stdout, stderr: misfit_warning(1, first: 1003) }
   })
 }
 

@@ -3,6 +3,7 @@ import json
 import printf
 import ./comparison { Change, Tally }
 import ./log_format { Missing }
+import ./misfits { Misfits }
 import ./proxies
 import ./walk { Trusted, Verdict }
 
@@ -24,6 +25,13 @@ pub fn summarize(tally: Tally) -> Text {
   summary = "{tally.changed.with_commas()} of {requests} would be attributed differently"
   if tally.unknown == 0 { return summary }
   "{summary}; {tally.unknown.with_commas()} would still have an unknown client"
+}
+
+// Returns none if every line fit.
+pub fn describe_misfits(misfits: Misfits) -> Text? {
+  first = try misfits.first_line
+  lines = misfits.count.with_noun("line doesn't", "lines don't")
+  "{lines} fit the log format; the first is line {first}"
 }
 
 pub fn describe_missing(missing: Missing) -> Text {
