@@ -636,7 +636,9 @@ fn World.follow(self, hops: [Machine?], at: Int, receiver: Int, edit reached: Se
 
 data Expected { client: Text, line: Text }
 
-fn World.expected(self, sample: Sample) -> Expected {
+// A request with no sample is a line that doesn't fit the log format.
+fn World.expected(self, request: Sample?) -> Expected {
+  sample = request else return Expected { client: "unknown", line: misfit }
   hops = (sample.entries() + [sample.peer]).reversed().map(sent => sent.machine)
   var reached = Set<(Int, Int)>(), route = List<Text>(), receiver: Text = "server"
   @follow(hops, 0, server_node, edit reached)
@@ -662,8 +664,20 @@ fn World.expected(self, sample: Sample) -> Expected {
   Expected { client, line: "{client} ({reason}); trusted: {trusted}" }
 }
 
-// Compares all that both commands print, and their exit codes.
 fn expect_as_modeled(before: World, after: World, samples: [Sample]) {
+  input = samples.map(sample => sample.line()).join("")
+  expect_input_as_modeled(before, after, samples.map(sample => some(sample)), input, options: "")
+}
+
+// Compares all that both commands print, and their exit codes. The input has a line for each
+// sample.
+fn expect_input_as_modeled(
+  before: World,
+  after: World,
+  samples: [Sample?],
+  input: [u8],
+  options: Str,
+) {
   var traced = "", compared = "", changed = 0, unknown = 0, known = 0
   for index, sample in samples {
     (was, now) = (before.expected(sample), after.expected(sample))
@@ -693,12 +707,18 @@ fn expect_as_modeled(before: World, after: World, samples: [Sample]) {
     too_few_known(stdout)
   }
 
+  warning: Text = match samples.find_where(sample => sample is none) {
+    some(index) => misfit_warning(samples.count(sample => sample is none), first: index + 1)
+    none => ""
+  }
+
   with_tool(() => {
     write_file("before", before.settings())
     write_file("after", after.settings())
-    input = samples.map(sample => sample.line()).join("")
-    expect run_command("trace before", input: input) == CommandResult { stdout: traced }
-    expect run_command("diff before after", input: input) == expected
+    expect run_command("trace {options} before", input: input)
+      == CommandResult { stdout: traced, stderr: warning }
+    expect run_command("diff {options} before after", input: input)
+      == CommandResult { ..expected, stderr: expected.stderr + warning }
   })
 }
 
@@ -775,5 +795,120 @@ test "wrapping the hops and the networks doesn't change a byte of the output" (
     })
 
     expect outputs[0].0.exit_code == 0 and outputs[0] == outputs[1]
+  })
+}
+
+// The same model, for logs. These tests write lines as nginx would, and never cut one.
+
+table Layout | format: Str {
+  stock      | "main"
+  json       | `{"ua":"$http_user_agent","xff":"$http_x_forwarded_for","n":$status,"ip":"$remote_addr"}`
+  realip     | `$remote_user $remote_addr "$http_x_forwarded_for" "$realip_remote_addr" $request`
+}
+
+fn Layout.option(self) -> Text { shlex.join(["--log-format", @format]) }
+
+// Puts `other` in every field that a visitor can fill, apart from the header.
+fn Layout.line(self, peer: [u8], header: [u8], other: [u8]) -> List<u8> {
+  match self {
+    :stock => concat([
+      peer,
+      " - ",
+      other,
+      ` [now] "`,
+      other,
+      `" 200 5 "`,
+      other,
+      `" "`,
+      other,
+      `" "`,
+      header,
+      `"`,
+    ])
+    :json => concat([`{"ua":"`, other, `","xff":"`, header, `","n":200,"ip":"`, peer, `"}`])
+    :realip => concat([other, ` 6.6.6.6 "`, header, `" "`, peer, `" `, other])
+  }
+}
+
+// nginx writes a quote as \x22 by default, and as \" with escape=json.
+fn escaped(sent: [u8], is_json: Bool) -> List<u8> {
+  sent.flat_map(byte => match byte {
+    '"' | '\\' if is_json => concat([`\`, [byte]])
+    '"' | '\\' | '\n' => concat([`\x`, Int(byte).hex(2)])
+    else => concat([[byte]])
+  })
+}
+
+// Arbitrary bytes seldom look like a log's own punctuation.
+type Trick = bytes(List<u8>) | quote | backslash | next_field | comment | dash | proxy
+
+fn tricky_bytes(tricks: [Trick]) -> List<u8> {
+  tricks.flat_map(trick => match trick {
+    :bytes(bytes) => bytes
+    :quote => concat([`"`])
+    :backslash => concat([`\`])
+    :next_field => concat([`" "`])
+    :comment => concat(["# "])
+    :dash => concat(["-"])
+    :proxy => concat([",10.0.0.1"])
+  })
+}
+
+type Damage = unescaped_quote | cut_short | stray_blank
+data Visit { sample: Sample, other: List<Trick>, is_json: Bool, damage: Damage? }
+
+fn Visit.line(self, layout: Layout) -> List<u8> {
+  entries = @sample.entries().map(sent => sent.text())
+  header: Text = if entries.is_empty() and not @is_json { "-" } else { entries.join(", ") }
+  other = escaped(tricky_bytes(@other), @is_json)
+  line = layout.line(@sample.peer.text(), header, other)
+  match @damage {
+    none => line
+    some(:unescaped_quote) => layout.line(@sample.peer.text(), header + `"`, other)
+    some(:cut_short) => copy line[..line.find('"') else panic("it has quotes")] + ['"']
+    some(:stray_blank) => line.replace(`" "`, `"  "`).replace(`","`, `", "`)
+  }
+}
+
+test "both commands agree with the model on a log, whatever visitors put in the other fields" (
+  before: World,
+  after: World,
+  layout: Layout,
+  visits: List<Visit>,
+) with scenarios {
+  samples = visits.map(visit => if visit.damage is none { some(visit.sample) } else { none })
+  input = visits.flat_map(visit => visit.line(layout) + ['\n'])
+  expect_input_as_modeled(before, after, samples, input, layout.option())
+}
+
+test "no bytes beyond the first untrusted hop change the output for a log" (
+  layout: Layout,
+  tricks: List<Trick>,
+  is_json: Bool,
+) with scenarios {
+  forged = escaped(tricky_bytes(tricks), is_json)
+  var honest_input = List<u8>(), forged_input = List<u8>()
+  for header in [via_cdn, "203.0.113.9, 198.51.100.200", "junk", "-, 198.51.100.7"] {
+    honest_input.extend(layout.line("10.0.1.5", header, "-") + ['\n'])
+    forged_input.extend(layout.line("10.0.1.5", concat([forged, ",{header}"]), forged) + ['\n'])
+  }
+
+  // After an untrusted peer, the whole header is forged.
+  for peer in ["203.0.113.9", "198.51.100.200", "-"] {
+    honest_input.extend(layout.line(peer, "-", "-") + ['\n'])
+    forged_input.extend(layout.line(peer, forged, forged) + ['\n'])
+  }
+
+  // Four of the seven have a client, so one fewer would turn the 0 into a 2.
+  with_tool(() => {
+    for (command, exit_code) in [
+      ("trace current", 0),
+      ("diff current current", 0),
+      ("diff current proposed", 1),
+    ] {
+      honest = run_command("{command} {layout.option()}", input: honest_input)
+      expect honest.exit_code == exit_code and honest.stderr == ""
+      expect run_command("{command} {layout.option()}", input: forged_input) == honest
+    }
   })
 }
