@@ -9,15 +9,30 @@ const header_variable = "$http_x_forwarded_for"
 const name_bytes = ascii_set_where(byte => byte is 'a'..='z' | 'A'..='Z' | '0'..='9' | '_')
 const quote_or_backslash = ascii_set("\"\\")
 
+claim every byte: u8 {
+  quote_or_backslash.has(byte) == (byte == '"' or byte == '\\')
+}
+
 // The format, cut at its quotes, with the positions of the pieces that matter. A peer that's in the
 // first piece begins the format, and any other is quoted.
 pub type LogFormat { pieces: List<List<u8>>, peer_at: Size, header_at: Size }
+  claim @peer_at < @pieces.size and @header_at < @pieces.size
 
 // The variables that a format has no place for.
 pub data Missing { peer: Text?, header: Text? }
 
 // Reads the text of a log_format, or the word `main`.
 pub fn LogFormat.parse(argument: [u8]) -> LogFormat {
+  spec written = if argument == "main" { main_format.bytes } else { argument }
+
+  // A format is refused only for a variable that has no place, and the first place counts.
+  claim succeeds == (peer_place_in(written) is not none and header_place_in(written) is not none)
+  claim if succeeds {
+    result.pieces == pieces_of(written)
+      and peer_place_in(written) == result.peer_at
+      and header_place_in(written) == result.header_at
+  }
+
   text: [u8] = if argument == "main" { main_format } else { argument }
   pieces = cut(text)
   peer = peer_variable(text)
@@ -34,8 +49,29 @@ pub fn LogFormat.parse(argument: [u8]) -> LogFormat {
 // Returns none if the line doesn't fit. It's cut only as far as the format goes, so a line of a
 // million quotes takes no memory.
 pub fn LogFormat.fields(self, line: [u8]) -> Fields? {
+  claim (result is not none) == @fits(line)
+  claim if result is some(found) {
+    found.peer == @peer_in(line) and found.header == @header_in(line)
+  }
+
   var peer = line.cut(' ').0, header = line[..0], rest = line
   for at, wanted in @pieces {
+    spec all = pieces_of(line)
+
+    invariant if at < @pieces.size {
+      at < all.size and all[at..] == pieces_of(rest)
+    } else {
+      at == all.size
+    }
+
+    invariant every done in 0..at { @pieces[done].has('$') or all[done] == @pieces[done] }
+    invariant peer == if 0 < @peer_at < at { all[@peer_at] } else { line.cut(' ').0 }
+    invariant if @header_at < at and all[@header_at] != "-" {
+      header == all[@header_at]
+    } else {
+      header.size == 0
+    }
+
     end = piece_end(rest)
     piece = rest[..end]
     is_last = at == @pieces.size - 1
@@ -52,6 +88,8 @@ pub fn LogFormat.fields(self, line: [u8]) -> Fields? {
 
 // nginx's realip module rewrites $remote_addr from a header, and keeps the true peer in the other.
 fn peer_variable(format: [u8]) -> Str {
+  claim result.bytes == peer_name(format)
+
   if has_variable(format, "$realip_remote_addr") { "$realip_remote_addr" } else { "$remote_addr" }
 }
 
@@ -65,6 +103,8 @@ fn has_variable(format: [u8], variable: [u8]) -> Bool {
 
 // Finds the first piece that's just this variable, and has a quote on each side.
 fn quoted_place(pieces: [List<u8>], variable: [u8]) -> Size? {
+  claim result == first_quoted(pieces, variable)
+
   for at in 1..pieces.size - 1 {
     if pieces[at] == variable { return at }
   }
@@ -73,8 +113,12 @@ fn quoted_place(pieces: [List<u8>], variable: [u8]) -> Size? {
 }
 
 fn cut(text: [u8]) -> List<List<u8>> {
+  claim result == pieces_of(text)
+
   var pieces = List<List<u8>>(), rest = text
   loop {
+    invariant pieces + pieces_of(rest) == pieces_of(text)
+
     end = piece_end(rest)
     pieces.push(copy rest[..end])
     if end == rest.size { return pieces }
@@ -84,12 +128,85 @@ fn cut(text: [u8]) -> List<List<u8>> {
 
 // Finds the first quote that cuts, or else the end. A backslash and the byte after it never cut.
 fn piece_end(text: [u8]) -> Size {
+  claim result == first_cut(text)
+
   var at = 0
   while at < text.size {
+    invariant 0 <= at
+      and first_cut(text) == if at <= text.size { at + first_cut(text[at..]) } else { text.size }
+
+    proof plain_bytes_never_cut(text[at..], text[at..].find_in_or_end(quote_or_backslash))
     at += text[at..].find_in_or_end(quote_or_backslash)
     if text.get(at) != '\\' { return at }
     at += 2
   }
 
   text.size
+}
+
+// The same place, found a byte at a time.
+spec fn first_cut(text: [u8]) -> Int {
+  claim 0 <= result <= text.size
+
+  if text.size == 0 or text[0] == '"' { return 0 }
+  if text[0] == '\\' and text.size > 1 {
+    2 + first_cut(text[2..])
+  } else {
+    1 + first_cut(text[1..])
+  }
+}
+
+spec fn pieces_of(text: [u8]) -> [[u8]] {
+  claim result.size > 0
+
+  end = first_cut(text)
+  if end == text.size { [text] } else { [text[..end]] + pieces_of(text[end + 1..]) }
+}
+
+spec fn first_quoted(pieces: [[u8]], variable: [u8]) -> Int? {
+  if pieces.size < 3 { return none }
+  1 + try pieces[1..pieces.size - 1].find(variable)
+}
+
+spec fn peer_name(format: [u8]) -> [u8] {
+  realip = "$realip_remote_addr"
+  has_realip = any at in 0..format.size {
+    appears_at(format, realip, at)
+      and not (format.get(at + realip.size) is some(next)
+        and (next.is_letter() or next.is_digit() or next == '_'))
+  }
+
+  if has_realip { realip } else { "$remote_addr" }
+}
+
+spec fn peer_place_in(format: [u8]) -> Int? {
+  name = peer_name(format)
+  if (name + [' ']).is_prefix_of(format) { 0 } else { first_quoted(pieces_of(format), name) }
+}
+
+spec fn header_place_in(format: [u8]) -> Int? {
+  first_quoted(pieces_of(format), "$http_x_forwarded_for")
+}
+
+spec fn LogFormat.fits(self, line: [u8]) -> Bool { @matches(pieces_of(line)) }
+
+spec fn LogFormat.matches(self, pieces: [[u8]]) -> Bool {
+  pieces.size == @pieces.size
+    and every at, wanted in @pieces { wanted.has('$') or pieces[at] == wanted }
+}
+
+spec fn LogFormat.peer_in(self, line: [u8]) -> [u8] {
+  if @peer_at == 0 { line.cut(' ').0 } else { pieces_of(line).get(@peer_at) else [] }
+}
+
+spec fn LogFormat.header_in(self, line: [u8]) -> [u8] {
+  piece = pieces_of(line).get(@header_at) else []
+  if piece == "-" { [] } else { piece }
+}
+
+proof fn plain_bytes_never_cut(text: [u8], count: Size) {
+  require count <= text.size and every at in 0..count { text[at] != '"' and text[at] != '\\' }
+  claim first_cut(text) == count + first_cut(text[count..])
+
+  if count > 0 { plain_bytes_never_cut(text[1..], count - 1) }
 }
