@@ -179,6 +179,19 @@ pub proof fn forgery_moves_no_entry(peer: [u8], separator: u8, forged: [u8], app
   reversed_join(([separator] + forged).parts(','), kept.parts(','))
 }
 
+// The same goes for a header that was cut from an access log.
+pub proof fn forgery_moves_no_logged_entry(fields: Fields, forged: [u8], appended: [u8]) {
+  claim fields.entries()[0] == fields.peer
+  claim if fields.header == forged + [','] + appended {
+    ([fields.peer] + header_entries(appended)).is_prefix_of(fields.entries())
+  }
+
+  prove (forged + [','] + appended)[forged.size] == ','
+
+  parts_join(forged, ',', appended)
+  reversed_join(forged.parts(','), appended.parts(','))
+}
+
 // Anything that a log may have in the peer's field, including nothing.
 spec fn is_peer(text: [u8]) -> Bool {
   text.first() is not some('#') and every byte in text { not blank.has(byte) }

@@ -16,7 +16,7 @@ claim every byte: u8 {
 // The format, cut at its quotes, with the positions of the pieces that matter. A peer that's in the
 // first piece begins the format, and any other is quoted.
 pub type LogFormat { pieces: List<List<u8>>, peer_at: Size, header_at: Size }
-  claim @peer_at < @pieces.size and @header_at < @pieces.size
+  claim @peer_at < @pieces.size and 0 < @header_at < @pieces.size
 
 // The variables that a format has no place for.
 pub data Missing { peer: Text?, header: Text? }
@@ -209,4 +209,58 @@ proof fn plain_bytes_never_cut(text: [u8], count: Size) {
   claim first_cut(text) == count + first_cut(text[count..])
 
   if count > 0 { plain_bytes_never_cut(text[1..], count - 1) }
+}
+
+// Each quote or backslash comes after a backslash that escapes it, as in \" or \\, or the backslash
+// begins another escape, such as \x22.
+spec fn is_escaped(text: [u8]) -> Bool {
+  if text.size == 0 { return true }
+  if text[0] == '\\' { return text.size > 1 and is_escaped(text[2..]) }
+  text[0] != '"' and is_escaped(text[1..])
+}
+
+// The line that a log writes for these pieces.
+spec fn line_of(pieces: [[u8]]) -> [u8] {
+  if pieces.size <= 1 { pieces.first() else [] } else { pieces[0] + ['"'] + line_of(pieces[1..]) }
+}
+
+// **No reach from another field.** Whatever escaped bytes the pieces that have a variable hold, the
+// line isn't skipped, it fits, and its peer and header are the ones that the log wrote.
+pub proof fn no_field_reaches_another(format: LogFormat, written: [[u8]], peer: [u8]) {
+  require format.matches(written) and every piece in written { is_escaped(piece) }
+  require if format.peer_at > 0 {
+    written[format.peer_at] == peer
+  } else {
+    not peer.has(' ') and (peer + [' ']).is_prefix_of(written[0])
+  }
+
+  spec line = line_of(written)
+  spec header = written[format.header_at]
+  claim not chain.is_all_blank(line) and format.fits(line)
+  claim format.peer_in(line) == peer
+  claim format.header_in(line) == if header == "-" { [] } else { header }
+
+  escaped_pieces_read_back(written)
+  prove line[written[0].size] == '"'
+}
+
+proof fn escaped_pieces_read_back(written: [[u8]]) {
+  require written.size > 0 and every piece in written { is_escaped(piece) }
+  claim pieces_of(line_of(written)) == written
+
+  if written.size == 1 {
+    escaped_text_never_cuts(written[0], [])
+  } else {
+    escaped_text_never_cuts(written[0], ['"'] + line_of(written[1..]))
+    escaped_pieces_read_back(written[1..])
+  }
+}
+
+proof fn escaped_text_never_cuts(text: [u8], rest: [u8]) {
+  require is_escaped(text)
+  claim first_cut(text + rest) == text.size + first_cut(rest)
+
+  if text.size > 0 {
+    escaped_text_never_cuts(text[if text[0] == '\\' { 2 } else { 1 }..], rest)
+  }
 }
