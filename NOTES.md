@@ -62,7 +62,7 @@
 ## Other rules for logs
 
 - A backslash and the byte after it never cut a format or a line, so `\"` doesn't, and the quote in `\\"`
-  does. Any two quotes that follow each other have a piece between them, whichever of them opens.
+  does. A piece is "between two quotes" if it's neither the first nor the last.
 - A variable is `$` and the longest run of ASCII letters, digits and underscores, in the case that it's
   written in. If the peer or the header has several places in the format, the first counts.
 - A format that has a place for neither is refused with both of their names.

@@ -47,18 +47,55 @@ end. A hop is trusted if it's a proxy that may forward to whoever received from 
 
 In the last case, it still prints its counts, and says on standard error that there are too few requests
 with a known client to compare. That catches an empty file, gzip and UTF-16, but **it can't catch every
-wrong file.** A line that begins with the address of someone who isn't a proxy has a known client,
-whatever follows. So an access log can get 0 if most of its visitors came directly. Nor does 0 say anything
-about traffic that your sample leaves out.
+wrong file.** Without `--log-format`, a line that begins with the address of someone who isn't a proxy has
+a known client, whatever follows. So an access log that's read without it can get 0 if most of its visitors
+came directly. Nor does 0 say anything about traffic that your sample leaves out.
 
-Both commands also exit with 2 for wrong arguments, wrong settings, a file that can't be read or output
-that can't be written. Otherwise `trace` exits with 0, unless it crashes.
+Both commands also exit with 2 for wrong arguments, wrong settings, a log format that they can't use, a
+file that can't be read or output that can't be written. Otherwise `trace` exits with 0, unless it crashes.
+
+## Reading an access log
+
+Give either command `--log-format`, with the text of nginx's `log_format` as one argument, or `main`.
+
+    $ cat examples/access.log
+    10.0.1.5 - - [06/Jan/2027:10:00:00 +0000] "GET / HTTP/1.1" 200 5 "-" "curl/8.5.0" "203.0.113.9, 198.51.100.7"
+    10.0.1.5 - - [06/Jan/2027:10:00:01 +0000] "GET /health HTTP/1.1" 200 2 "-" "probe/1.0" "-"
+    10.0.1.5 - - [06/Jan/2027:10:00:02 +0000] "GET / HTTP/1.1" 200 5 "-" "6.6.6.6"
+    $ out/realclient trace --log-format main examples/current.json examples/access.log
+    line 1: 203.0.113.9 (not a proxy); trusted: cdn 198.51.100.7 > balancer 10.0.1.5
+    line 2: 10.0.1.5 (end of chain); trusted: balancer 10.0.1.5
+    line 3: unknown (doesn't fit the log format); trusted: none
+    realclient: 1 line doesn't fit the log format; the first is line 3
+
+`main` stands for the stock format. Any other, even one that writes JSON, needs a place for the header and
+one for the peer, or it's refused.
+
+    $remote_addr - $remote_user [$time_local] "$request" $status $body_bytes_sent "$http_referer" "$http_user_agent" "$http_x_forwarded_for"
+
+- **The header** is `$http_x_forwarded_for`, alone between two quotes. One of just `-` means that none was
+  sent.
+- **The peer** is `$realip_remote_addr` if the format has that anywhere, and otherwise `$remote_addr`. It
+  stands alone between two quotes, or begins the format with a space after it. Write it without braces.
+
+The format and each line are cut into pieces at their double quotes, apart from escaped ones. A line fits if
+it has as many pieces as the format, and matches it exactly in each piece where the format has no `$`. One
+that doesn't fit is a request with an unknown client, and the run ends by saying on standard error how many
+there were. A log has no comments, so only blank lines are skipped.
+
+There are limits that the tool can't check for you:
+
+- **A log written with `escape=none` can't be relied on,** since a visitor can put quotes and line breaks in
+  it. Nor can one whose format has a backslash just before a variable, which undoes an escape.
+- **Where nginx rewrites `$remote_addr`,** as with `real_ip_header`, **the log needs `$realip_remote_addr`.**
+  Without it, the walk begins with whoever nginx believed, and not with the peer.
 
 ## The files
 
-**Requests** come from a file or from standard input, one on each line: the peer's address, a space
-or a tab, and the X-Forwarded-For header as it arrived, if there was one. Join repeated headers with
-commas. Blank lines, and lines that begin with `#`, are skipped. Don't indent a line: one that begins
+**Requests** come from a file or from standard input, one on each line. Unless it's an access log, a line
+is the peer's address, a space or a tab, and the X-Forwarded-For header as it arrived, if there was one.
+Join repeated headers with commas.
+Blank lines, and lines that begin with `#`, are skipped. Don't indent a line: one that begins
 with a space or a tab has an empty peer, so its client is unknown. A hop may be written as `192.0.2.1`,
 `192.0.2.1:80`, `::ffff:192.0.2.1`, `::ffff:192.0.2.1:80`, `fe80::1%eth0`, `[2001:db8::1]` or
 `[2001:db8::1]:80`.
@@ -88,6 +125,15 @@ The proofs don't see into Go. They take its answer for a text as given, whatever
   That holds even if the peer is empty.
 - An address keeps the bits and the zone that Go found, and its plain and wrapped IPv4 forms become
   the same value.
+
+**Reading a log**
+- A format is refused exactly when its peer or its header has no place, and the first place counts.
+- A line is skipped exactly when it's blank. Any other is read if it fits, and is a misfit if not.
+- A line that fits has the peer and the header that are in those places, and its hops are their entries.
+  What's proved above holds for those too, once the line is cut.
+- If a line was written in the format, with its quotes and backslashes escaped, it fits and gives back the
+  peer and the header that were written, whatever the other fields hold.
+- A line that doesn't fit has no client and no trusted hop, and `diff` counts it as unknown.
 
 **Reading settings,** from what the JSON reader and Go give
 - Settings that are accepted hold exactly the proxies, networks and links that were written, in order.
@@ -122,15 +168,19 @@ The proofs don't see into Go. They take its answer for a text as given, whatever
 - That the JSON reader refuses a missing, unknown or repeated field, or a repeated proxy.
 - Splitting the input into lines and numbering them, handing each file's settings to the walk as the
   old or the new ones, and passing the exit code on from `main`.
+- That `main` is nginx's stock format, that the option's text is the format that's used, and that a refusal
+  names the right variable. The tests write logs as nginx is documented to, and don't run it.
 - Wording and printing the verdicts, the counts and the `too few` line, and that `trace` prints a
-  verdict for every request.
+  verdict for every request. So is counting the lines that don't fit, for the warning.
 - Speed, and that nothing panics or runs out of memory. The proofs are about the calls that finish.
 
 Generated tests compare all that both commands print with a separate model, on chains of up to 101
 hops. Others forge headers from arbitrary bytes against both commands, swap plain forms for wrapped
-ones, and put a mistake anywhere among good settings.
+ones, and put a mistake anywhere among good settings. Logs are compared with the same model, in three formats,
+with damaged lines and with arbitrary bytes in each field that a visitor fills.
 
 A million requests take about 5 seconds and under 20 MB, even with 10,000 networks in the settings.
-With 1,000 named proxies, they take twice as long. Each line is held whole in memory. What's forged
+A log takes about as long. With 1,000 named proxies, they take twice as long.
+Each line is held whole in memory. What's forged
 beyond the hop that stops the walk costs little more than that, but a huge entry that the walk does
 reach can take 50 times its size.

@@ -5,6 +5,7 @@ import server/scenarios { CommandResult, run_command, start_command, write_file 
 const current: [u8] = embed "../examples/current.json"
 const proposed: [u8] = embed "../examples/proposed.json"
 const requests: [u8] = embed "../examples/requests.txt"
+const access_log: [u8] = embed "../examples/access.log"
 
 const mesh: [u8] =
   `{"proxies": {"mesh": {"addresses": ["10.0.0.0/8"], "forwards_to": ["mesh", "server"]}}}`
@@ -410,6 +411,14 @@ test "an access log is read as it is" with scenarios {
   with_tool(() => {
     write_file("access.log", log)
     expect run_command("trace --log-format main current access.log") == CommandResult { stdout }
+  })
+}
+
+test "the README's log is read as it shows" with scenarios {
+  stdout = printed(["line 1: {believed}", "line 2: {from_balancer}", "line 3: {misfit}"])
+  with_tool(() => {
+    expect trace_log("main", access_log)
+      == CommandResult { stdout, stderr: misfit_warning(1, first: 3) }
   })
 }
 
