@@ -186,9 +186,6 @@ pub proof fn forgery_moves_no_logged_entry(fields: Fields, forged: [u8], appende
     ([fields.peer] + header_entries(appended)).is_prefix_of(fields.entries())
   }
 
-  prove (forged + [','] + appended)[forged.size] == ','
-
-  parts_join(forged, ',', appended)
   reversed_join(forged.parts(','), appended.parts(','))
 }
 

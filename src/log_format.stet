@@ -117,8 +117,6 @@ fn cut(text: [u8]) -> List<List<u8>> {
 
   var pieces = List<List<u8>>(), rest = text
   loop {
-    invariant pieces + pieces_of(rest) == pieces_of(text)
-
     end = piece_end(rest)
     pieces.push(copy rest[..end])
     if end == rest.size { return pieces }
@@ -241,7 +239,6 @@ pub proof fn no_field_reaches_another(format: LogFormat, written: [[u8]], peer: 
   claim format.header_in(line) == if header == "-" { [] } else { header }
 
   escaped_pieces_read_back(written)
-  prove line[written[0].size] == '"'
 }
 
 proof fn escaped_pieces_read_back(written: [[u8]]) {
