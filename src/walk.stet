@@ -31,6 +31,8 @@ pub fn Verdict.client(self) -> Address? {
 }
 
 pub fn Request.verdict(self, settings: Settings) -> Verdict {
+  claim if self is :hops(hops) { result == walk(settings, hops) }
+
   // **Never guessed at.** A line that doesn't fit has no client, and nothing in it is trusted.
   claim if self is :misfit { result.client() is none and result.route.size == 0 }
 
