@@ -92,13 +92,12 @@ There are limits that the tool can't check for you:
 
 ## The files
 
-**Requests** come from a file or from standard input, one on each line. Unless it's an access log, a line
-is the peer's address, a space or a tab, and the X-Forwarded-For header as it arrived, if there was one.
-Join repeated headers with commas.
-Blank lines, and lines that begin with `#`, are skipped. Don't indent a line: one that begins
-with a space or a tab has an empty peer, so its client is unknown. A hop may be written as `192.0.2.1`,
-`192.0.2.1:80`, `::ffff:192.0.2.1`, `::ffff:192.0.2.1:80`, `fe80::1%eth0`, `[2001:db8::1]` or
-`[2001:db8::1]:80`.
+**Requests** come from a file or from standard input, one on each line. Unless it's an access log, a
+line is the peer's address, a space or a tab, and the X-Forwarded-For header as it arrived, if there was
+one. Join repeated headers with commas. Blank lines, and lines that begin with `#`, are skipped. Don't
+indent a line: one that begins with a space or a tab has an empty peer, so its client is unknown. A hop
+may be written as `192.0.2.1`, `192.0.2.1:80`, `::ffff:192.0.2.1`, `::ffff:192.0.2.1:80`,
+`fe80::1%eth0`, `[2001:db8::1]` or `[2001:db8::1]:80`.
 
 **Proxy settings** are JSON. `server` is the machine that recorded the requests. An address may be
 one machine, or a network such as `10.0.1.0/24` or `fe80::%eth0/64`.
@@ -128,11 +127,11 @@ The proofs don't see into Go. They take its answer for a text as given, whatever
 
 **Reading a log**
 - A format is refused exactly when its peer or its header has no place, and the first place counts.
-- A line is skipped exactly when it's blank. Any other is read if it fits, and is a misfit if not.
+- A line is skipped exactly when it's blank. Any other is a request, whether or not it fits.
 - A line that fits has the peer and the header that are in those places, and its hops are their entries.
   What's proved above holds for those too, once the line is cut.
 - If a line was written in the format, with its quotes and backslashes escaped, it fits and gives back the
-  peer and the header that were written, whatever the other fields hold.
+  peer and the header that were written, whatever the other fields hold. A header of `-` is none.
 - A line that doesn't fit has no client and no trusted hop, and `diff` counts it as unknown.
 
 **Reading settings,** from what the JSON reader and Go give
