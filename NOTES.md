@@ -2,16 +2,17 @@
 
 ## Open questions
 
-- **Should `${realip_remote_addr}` count as the variable?** nginx allows the braces, but the ticket's
-  variables have none, so we say no. If the format also has a place for `$remote_addr`, that's then the
-  peer, though nginx may have rewritten it. The alternatives are to read braces, or to refuse them.
-- **Should a format with a backslash just before a variable be refused,** as in `CORP\$remote_user`? We
-  accept it, since the ticket gives no such refusal. But that backslash pairs with the first byte of what
-  a visitor sent, and so undoes an escape such as `\"`. Rule 8 doesn't hold for such a format.
+- **Should `--only` match an entry beyond the first untrusted hop?** The ticket says "in their header",
+  but rule 1 says that nothing written there affects the answer, and the ticket doesn't lift it. So we
+  match only the trusted hops and the first untrusted one. Otherwise a stranger could put their own
+  requests among those of any address, by naming it in a header. The cost is that an address isn't found
+  behind a proxy that the settings don't trust, or behind a malformed hop. Searching there would need an
+  exception to rule 1, perhaps as an option of its own.
 
 ## Rules that must always hold
 
 1. Nothing written beyond the first untrusted hop ever affects the answer, or the exit code, in a log too.
+   That includes which requests `--only` shows.
 2. A malformed hop stops the walk and is never skipped.
 3. An IPv4 address gets the same treatment in its plain and wrapped forms, with or without a port.
 4. A hop is trusted exactly when it's one of my proxies, and may forward to whoever received from it.
@@ -23,6 +24,9 @@
    the URL, user name or user agent, changes a request's answer or hides the request.
 9. A log's line that fits the format gets the answer that its peer and header call for. One that doesn't
    fit never gets a client.
+10. A request that `--only` shows has exactly the line that it has without the option, with the same
+    number, in the same order.
+11. However `--only`'s address or a hop is spelled, the same requests are shown.
 
 ## Other rules
 
@@ -57,6 +61,8 @@
   A proxy with no addresses, or no way to the server, is allowed and is never trusted.
 - A client that becomes unknown, or stops being unknown, is a difference. Two unknowns aren't, and
   `diff` counts them in its last line. A new reason for the same client is no difference.
+- `--only` takes just what the settings take as an address, so a port or brackets are refused, though a
+  hop may have them. It's refused even if there are no requests.
 - Control characters and invalid bytes in the output are escaped or replaced.
 
 ## Other rules for logs
@@ -66,6 +72,9 @@
 - A variable is `$` and the longest run of ASCII letters, digits and underscores, in the case that it's
   written in. If the peer or the header has several places in the format, the first counts.
 - A format that has a place for neither is refused with both of their names.
+- A format that has `${realip_remote_addr}` or `\$` anywhere is refused for that, or for both, before its
+  places are looked for. `\\$` is refused too. Any other name in braces is allowed, but is no place for
+  the peer or the header.
 - Blanks aren't trimmed from a line, so a stray one after `main`'s last quote keeps it from fitting.
 - A quoted peer is its whole piece, so a blank in it makes it malformed. A peer that begins the format is
   all that's before the line's first space, or the whole line if it has none, even if that's past a quote.
