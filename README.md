@@ -76,7 +76,13 @@ one for the peer, or it's refused.
 - **The header** is `$http_x_forwarded_for`, alone between two quotes. One of just `-` means that none was
   sent.
 - **The peer** is `$realip_remote_addr` if the format has that anywhere, and otherwise `$remote_addr`. It
-  stands alone between two quotes, or begins the format with a space after it. Write it without braces.
+  stands alone between two quotes, or begins the format with a space after it.
+
+A format is also refused if it has either of these anywhere. Other variables in braces, such as
+`${request_time}`, are allowed.
+
+- `${realip_remote_addr}`. Leave out the braces.
+- `\$`, even after another backslash, since a backslash just before a variable can undo an escape.
 
 The format and each line are cut into pieces at their double quotes, apart from escaped ones. A line fits if
 it has as many pieces as the format, and matches it exactly in each piece where the format has no `$`. One
@@ -86,7 +92,7 @@ there were. A log has no comments, so only blank lines are skipped.
 There are limits that the tool can't check for you:
 
 - **A log written with `escape=none` can't be relied on,** since a visitor can put quotes and line breaks in
-  it. Nor can one whose format has a backslash just before a variable, which undoes an escape.
+  it.
 - **Where nginx rewrites `$remote_addr`,** as with `real_ip_header`, **the log needs `$realip_remote_addr`.**
   Without it, the walk begins with whoever nginx believed, and not with the peer.
 

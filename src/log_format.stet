@@ -21,12 +21,26 @@ pub type LogFormat { pieces: List<List<u8>>, peer_at: Size, header_at: Size }
 // The variables that a format has no place for.
 pub data Missing { peer: Text?, header: Text? }
 
+// Text that a format can't have anywhere.
+pub table Hazard | text: Str               | advice: Str {
+  // It isn't read as a variable, so a rewritten $remote_addr would be taken for the peer.
+  braced_peer    | `${realip_remote_addr}` | "leave out the braces"
+  // The backslash would pair with the first byte that a visitor sent.
+  backslash      | `\$`                    | "a backslash before a variable can undo an escape"
+}
+
+pub data Hazardous { hazards: List<Hazard> }
+
 // Reads the text of a log_format, or the word `main`.
 pub fn LogFormat.parse(argument: [u8]) -> LogFormat {
   spec written = if argument == "main" { main_format.bytes } else { argument }
 
-  // A format is refused only for a variable that has no place, and the first place counts.
-  claim succeeds == (peer_place_in(written) is not none and header_place_in(written) is not none)
+  // A format is refused only for a hazard or a variable that has no place. The first place counts.
+  claim succeeds
+    == (not has_text(written, `${realip_remote_addr}`)
+      and not has_text(written, `\$`)
+      and peer_place_in(written) is not none
+      and header_place_in(written) is not none)
   claim if succeeds {
     result.pieces == pieces_of(written)
       and peer_place_in(written) == result.peer_at
@@ -34,6 +48,9 @@ pub fn LogFormat.parse(argument: [u8]) -> LogFormat {
   }
 
   text: [u8] = if argument == "main" { main_format } else { argument }
+  hazards = Hazard.all.filter(hazard => text.contains(hazard.text))
+  if not hazards.is_empty() { fail Hazardous { hazards } }
+
   pieces = cut(text)
   peer = peer_variable(text)
   peer_place = if text.starts_with(peer + " ") { some(0) } else { quoted_place(pieces, peer) }
@@ -164,6 +181,10 @@ spec fn pieces_of(text: [u8]) -> [[u8]] {
 spec fn first_quoted(pieces: [[u8]], variable: [u8]) -> Int? {
   if pieces.size < 3 { return none }
   1 + try pieces[1..pieces.size - 1].find(variable)
+}
+
+spec fn has_text(format: [u8], text: [u8]) -> Bool {
+  any at in 0..format.size { appears_at(format, text, at) }
 }
 
 spec fn peer_name(format: [u8]) -> [u8] {

@@ -38,7 +38,7 @@ test "the peer is $realip_remote_addr if the format has that anywhere" {
   expect places("$remote_addr " + header + ` "$realip_remote_addr"`) == (3, 1)
   expect places(`$realip_remote_addr "$remote_addr" ` + header) == (0, 3)
 
-  mention = each("", " peer=", "$", `\`, "$a") + "$realip_remote_addr" + each("", ":80", "$a", "é")
+  mention = each("", " peer=", "$", "$a") + "$realip_remote_addr" + each("", ":80", "$a", "é")
   expect places("$remote_addr " + header + mention) fails Missing {
     peer: "$realip_remote_addr",
     header: none,
@@ -79,6 +79,37 @@ test "one with neither is refused for both" {
     peer: "$remote_addr",
     header: "$http_x_forwarded_for",
   }
+}
+
+test "a format with $realip_remote_addr in braces is refused, even if it has its places" {
+  braced = `${realip_remote_addr}`
+  format = each(
+    "$remote_addr {header} \"{braced}\"",
+    "$realip_remote_addr {header} peer={braced}s",
+    "{braced} {header}",
+    braced,
+  )
+
+  expect places(format) fails Hazardous { hazards: [:braced_peer] }
+}
+
+test "so is one with a backslash before a $, even after another backslash" {
+  start = each("$remote_addr {header}", "") + each(`\`, ` CORP\\`, `\\\`)
+  rest = each("$remote_user", "$realip_remote_addr" + each("", ":80", "$a", "é"), `${status}`, "$")
+  expect places(start + rest) fails Hazardous { hazards: [:backslash] }
+}
+
+test "other braces and backslashes are allowed" {
+  rest = each(
+    `${request_time}`,
+    `${remote_addr}`,
+    `${realip_remote_addr2}`,
+    `{realip_remote_addr}`,
+    `\"$remote_user\"`,
+    `\ $status$\`,
+  )
+
+  expect places("$remote_addr {header} {rest}") == (0, 1)
 }
 
 // Gives the peer and the header, or none if the line doesn't fit.

@@ -202,6 +202,7 @@ fn main() -> u8 {
   run(command) catch e {
     message = match e {
       BadSettings(bad) => "{bad.file}: {bad.message}"
+      log_format.Hazardous(format) => report.describe_hazards(format.hazards)
       log_format.Missing(missing) => report.describe_missing(missing)
       io.Error(failure) => "{failure.unquoted()}"
     }

@@ -513,6 +513,30 @@ test "a format without the peer or the header is refused, with its name" with sc
   })
 }
 
+test "so is one that braces the peer or puts a backslash before a variable" with scenarios {
+  braces = `"${realip_remote_addr}" (leave out the braces)`
+  backslash = `"\$" (a backslash before a variable can undo an escape)`
+  (format, input, hazards) = each(
+    (
+      `$remote_addr "$http_x_forwarded_for" "${realip_remote_addr}"`,
+      `6.6.6.6 "6.6.6.6" "203.0.113.9"`,
+      "{braces}",
+    ),
+    (
+      `$remote_addr CORP\$remote_user "$http_x_forwarded_for"`,
+      `10.0.1.5 CORP\ann "203.0.113.9"`,
+      "{backslash}",
+    ),
+    (`\${realip_remote_addr}`, "", "{braces} or {backslash}"),
+  )
+
+  command = each("trace current", "diff current current")
+  with_tool(() => {
+    expect run_command("{command} {shlex.join(["--log-format", format])}", input: "{input}\n")
+      == trouble("the log format can't have {hazards}")
+  })
+}
+
 test "diff reads a log too, and counts a line that doesn't fit as unknown" with scenarios {
   input = printed([
     logged("10.0.1.5", via_cdn),

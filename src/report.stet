@@ -2,7 +2,7 @@
 import json
 import printf
 import ./comparison { Change, Tally }
-import ./log_format { Missing }
+import ./log_format { Hazard, Missing }
 import ./misfits { Misfits }
 import ./proxies
 import ./walk { Trusted, Verdict }
@@ -42,6 +42,11 @@ pub fn describe_missing(missing: Missing) -> Text {
 
   if missing.header is some(header) { needs.push("{header} alone between two quotes") }
   "the log format needs {needs.join(", and ")}"
+}
+
+pub fn describe_hazards(hazards: [Hazard]) -> Text {
+  reasons = hazards.map(hazard => "\"{hazard.text}\" ({hazard.advice})")
+  "the log format can't have {reasons.join(" or ")}"
 }
 
 fn client(verdict: Verdict) -> Text {
