@@ -1,4 +1,4 @@
-// realclient trace [--log-format FORMAT] PROXIES [REQUESTS]
+// realclient trace [--log-format FORMAT] [--only ADDRESS] PROXIES [REQUESTS]
 // realclient diff [--log-format FORMAT] OLD NEW [REQUESTS]
 //
 // Reads the files and writes the report. The rules are in walk.stet.
@@ -8,6 +8,7 @@ import system
 import ./comparison { Tally }
 import ./log_format { LogFormat }
 import ./misfits { Misfits }
+import ./network { Network }
 import ./proxies { Settings }
 import ./report
 import ./walk { Request }
@@ -17,21 +18,32 @@ import ./walk { Request }
 // With --log-format, it's a line of an nginx access log.
 type Command =
   // show each request's client, and why
-  | trace(proxies: cli.File, requests: cli.File?, Options)
+  | trace(proxies: cli.File, requests: cli.File?, TraceOptions)
   // show whose client would change
-  | diff(old: cli.File, new: cli.File, requests: cli.File?, Options)
+  | diff(old: cli.File, new: cli.File, requests: cli.File?, DiffOptions)
 
-data Options {
+data TraceOptions {
+  log_format: cli.AnyText?,  // read an access log: the text of nginx's log_format, or main
+  only: cli.AnyText?,        // show only the requests from or through this address or network
+}
+
+data DiffOptions {
   log_format: cli.AnyText?,  // read an access log: the text of nginx's log_format, or main
 }
 
 Command is cli.Cli
-Options is cli.Cli { log_format as "--log-format FORMAT" }
+
+TraceOptions is cli.Cli {
+  log_format as "--log-format FORMAT", only as "--only ADDRESS"
+}
+
+DiffOptions is cli.Cli { log_format as "--log-format FORMAT" }
 
 const exit_changed: u8 = 1
 const exit_trouble: u8 = 2
 
 type BadSettings { file: Text, message: Text }
+type BadAddress { text: Text, problem: network.Problem }
 
 fn read_settings(file: cli.File) -> Settings {
   source = io.read(file.path())
@@ -42,9 +54,15 @@ fn read_settings(file: cli.File) -> Settings {
   Settings.new(listed)
 }
 
-fn read_format(options: Options) -> LogFormat? {
-  argument = try options.log_format
+fn read_format(option: cli.AnyText?) -> LogFormat? {
+  argument = try option
   LogFormat.parse(system.raw_name_bytes(argument.text()))
+}
+
+fn read_network(option: cli.AnyText?) -> Network? {
+  argument = try option
+  text = argument.text()
+  Network.parse(text) catch problem { fail BadAddress { text, problem } }
 }
 
 // Passes each request and its line number to `handle`, holding only one line at a time. The hops go
@@ -70,6 +88,7 @@ fn trace_requests(
   settings: Settings,
   requests: cli.File?,
   format: LogFormat?,
+  only: Network?,
   edit misfits: Misfits,
 ) {
   // Each verdict that's shown is that of the whole line that was just read.
@@ -81,7 +100,9 @@ fn trace_requests(
 
   io.with_stdout(add => {
     for_each_request(requests, format, [copy settings], edit misfits, (line_number, request) => {
-      add("line {line_number}: {report.describe(request.verdict(settings))}\n")
+      verdict = request.verdict(settings)
+      if only is some(wanted) and not verdict.came_by(wanted) { return }
+      add("line {line_number}: {report.describe(verdict)}\n")
     })
   })
 }
@@ -166,12 +187,13 @@ fn run(command: Command) -> u8 {
   var misfits = Misfits.new()
   exit_code: u8 = match command {
     :trace(settings, requests, options) => {
-      format = read_format(options)
-      trace_requests(read_settings(settings), requests, format, edit misfits)
+      format = read_format(options.log_format)
+      only = read_network(options.only)
+      trace_requests(read_settings(settings), requests, format, only, edit misfits)
       0
     }
     :diff(current, proposed, requests, options) => {
-      format = read_format(options)
+      format = read_format(options.log_format)
       tally = compare_requests(
         read_settings(current),
         read_settings(proposed),
@@ -202,6 +224,7 @@ fn main() -> u8 {
   run(command) catch e {
     message = match e {
       BadSettings(bad) => "{bad.file}: {bad.message}"
+      BadAddress(bad) => "--only: \"{bad.text}\" {bad.problem.message}"
       log_format.Hazardous(format) => report.describe_hazards(format.hazards)
       log_format.Missing(missing) => report.describe_missing(missing)
       io.Error(failure) => "{failure.unquoted()}"

@@ -2,6 +2,7 @@
 import ./address { Address }
 import ./chain { Hop }
 import ./log_format { LogFormat }
+import ./network { Network }
 import ./proxies { Proxy, Settings, server }
 
 // What's read from one line. A misfit is a line of a log that doesn't fit its format.
@@ -28,6 +29,13 @@ pub fn Verdict.client(self) -> Address? {
     :malformed(_) | :misfit => none
     :end_of_chain => @route.last()?.address
   }
+}
+
+// Whether the request came from this network or through it. An address beyond the first untrusted
+// hop doesn't count, since anyone could have written it there.
+pub fn Verdict.came_by(self, wanted: Network) -> Bool {
+  @route.any(trusted => wanted.contains(trusted.address))
+    or (@client() is some(sender) and wanted.contains(sender))
 }
 
 pub fn Request.verdict(self, settings: Settings) -> Verdict {
