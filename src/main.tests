@@ -299,6 +299,8 @@ test "no bytes beyond the first untrusted hop change the output" (pieces: List<F
     for (command, exit_code) in [
       ("trace current", 0),
       ("trace mesh", 0),
+      ("trace --only 1.1.1.1 mesh", 0),
+      ("trace --only 198.51.100.0/24 current", 0),
       ("diff current current", 0),
       ("diff current proposed", 1),
       ("diff current mesh", 1),
@@ -775,7 +777,8 @@ fn World.follow(self, hops: [Machine?], at: Int, receiver: Int, edit reached: Se
   }
 }
 
-data Expected { client: Text, line: Text }
+// `senders` are the machines among the hops, as far as the first one that isn't trusted.
+data Expected { client: Text, line: Text, senders: List<Machine> = [] }
 
 // A request with no sample is a line that doesn't fit the log format.
 fn World.expected(self, request: Sample?) -> Expected {
@@ -802,7 +805,8 @@ fn World.expected(self, request: Sample?) -> Expected {
   }
 
   trusted: Text = if route.is_empty() { "none" } else { route.join(" > ") }
-  Expected { client, line: "{client} ({reason}); trusted: {trusted}" }
+  senders = hops.first_items(route.size + 1).filter_map(hop => hop)
+  Expected { client, line: "{client} ({reason}); trusted: {trusted}", senders }
 }
 
 fn expect_as_modeled(before: World, after: World, samples: [Sample]) {
@@ -860,7 +864,28 @@ fn expect_input_as_modeled(
       == CommandResult { stdout: traced, stderr: warning }
     expect run_command("diff {options} before after", input: input)
       == CommandResult { ..expected, stderr: expected.stderr + warning }
+
+    for range in Range.all {
+      shown = before.traced_within(range, samples)
+      for address in [range.plain, range.wrapped] {
+        expect run_command("trace {options} --only {address} before", input: input)
+          == CommandResult { stdout: shown, stderr: warning }
+      }
+    }
   })
+}
+
+// What `trace --only` prints.
+fn World.traced_within(self, range: Range, samples: [Sample?]) -> Text {
+  var traced = ""
+  for index, sample in samples {
+    expected = @expected(sample)
+    if expected.senders.any(machine => is_member(machine, range)) {
+      traced.add("line {index + 1}: {expected.line}\n")
+    }
+  }
+
+  traced
 }
 
 test "both commands agree with the model" (before: World, after: World, samples: List<Sample>)
@@ -925,6 +950,7 @@ test "they agree on every small mix of known, unknown and changed clients" with 
 test "wrapping the hops and the networks doesn't change a byte of the output" (
   world: World,
   other: World,
+  only: Range,
   samples: List<Sample>,
 ) with scenarios {
   with_tool(() => {
@@ -932,10 +958,13 @@ test "wrapping the hops and the networks doesn't change a byte of the output" (
       write_file("world", World { ..world, is_wrapped: world.is_wrapped != is_wrapped }.settings())
       write_file("other", World { ..other, is_wrapped: other.is_wrapped != is_wrapped }.settings())
       input = samples.map(sample => sample.in_form(is_wrapped).line()).join("")
-      (run_command("trace world", input: input), run_command("diff world other", input: input))
+      address = if is_wrapped { only.wrapped } else { only.plain }
+      ["trace world", "trace --only {address} world", "diff world other"].map(
+        command => run_command(command, input: input)
+      )
     })
 
-    expect outputs[0].0.exit_code == 0 and outputs[0] == outputs[1]
+    expect outputs[0][..2].all(traced => traced.exit_code == 0) and outputs[0] == outputs[1]
   })
 }
 
@@ -1044,6 +1073,7 @@ test "no bytes beyond the first untrusted hop change the output for a log" (
   with_tool(() => {
     for (command, exit_code) in [
       ("trace current", 0),
+      ("trace --only 10.0.0.0/8 current", 0),
       ("diff current current", 0),
       ("diff current proposed", 1),
     ] {

@@ -20,6 +20,9 @@ warning="realclient: 2,000 lines don't fit the log format; the first is line 256
 "$PROGRAM" trace --log-format main mesh.json many > out 2>&1
 test "$(grep -c ': 203.0.113.9 (not a proxy)' out)" = 256000
 test "$(tail -n 1 out)" = "$warning"
+"$PROGRAM" trace --log-format main --only 10.0.0.128/25 mesh.json many > out 2> err
+test "$(wc -l < out)" -eq 128000
+test "$(cat err)" = "$warning"
 code=0
 "$PROGRAM" diff --log-format main mesh.json narrow.json < many > out 2> err || code=$?
 test "$code" = 1
