@@ -11,7 +11,7 @@ import ./misfits { Misfits }
 import ./network { Network }
 import ./proxies { Settings }
 import ./report
-import ./walk { Request }
+import ./walk { Request, Verdict }
 
 // Works out which address in a forwarding chain can be believed.
 // Each line of REQUESTS, or of standard input, is a peer's address and then its X-Forwarded-For.
@@ -60,6 +60,14 @@ fn read_format(option: cli.AnyText?) -> LogFormat? {
 }
 
 fn read_network(option: cli.AnyText?) -> Network? {
+  // It's read, or refused, just as an address in the settings is.
+  claim if succeeds { (result is none) == (option is none) }
+  claim if succeeds and option is some(given) and result is some(wanted) {
+    network.is_read_from(given.text(), wanted)
+  }
+
+  claim if fails { option is some(given) and network.is_refused(given.text()) }
+
   argument = try option
   text = argument.text()
   Network.parse(text) catch problem { fail BadAddress { text, problem } }
@@ -98,6 +106,14 @@ fn trace_requests(
       and walk.stands_for_the_line(settings, request, line, format)
   }
 
+  // No other request is shown, and as many are shown as match.
+  claim before report.describe(verdict) { is_wanted(verdict, only) }
+  claim if succeeds {
+    report.describe.calls.size == walk.read_request.calls.count(
+      call => call.result is some(some(request)) and is_wanted(request.verdict(settings), only)
+    )
+  }
+
   io.with_stdout(add => {
     for_each_request(requests, format, [copy settings], edit misfits, (line_number, request) => {
       verdict = request.verdict(settings)
@@ -105,6 +121,10 @@ fn trace_requests(
       add("line {line_number}: {report.describe(verdict)}\n")
     })
   })
+}
+
+spec fn is_wanted(verdict: Verdict, only: Network?) -> Bool {
+  if only is some(wanted) { verdict.came_by(wanted) } else { true }
 }
 
 fn compare_requests(

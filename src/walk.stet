@@ -43,6 +43,9 @@ pub fn Request.verdict(self, settings: Settings) -> Verdict {
 
   // **Never guessed at.** A line that doesn't fit has no client, and nothing in it is trusted.
   claim if self is :misfit { result.client() is none and result.route.size == 0 }
+  claim if self is :misfit {
+    every wanted: Network { not result.came_by(wanted) }
+  }
 
   match self {
     :hops(hops) => walk(settings, hops)
@@ -238,6 +241,22 @@ pub proof fn nothing_beyond_matters(settings: Settings, hops: [Hop], forged: [Ho
     other.route,
     min(real.route.size, other.route.size),
   )
+}
+
+// A request came by a network just if one of its hops is in it, as far as the first untrusted one.
+pub proof fn came_by_its_nearest_hops(settings: Settings, hops: [Hop], wanted: Network) {
+  claim walk(settings, hops).came_by(wanted) == any at in 0..=walk(settings, hops).route.size {
+    hops.get(at) is some(:address(sender)) and wanted.contains(sender)
+  }
+}
+
+// **No framing.** Whatever a stranger writes in a header, their request never came by a network
+// that has neither them nor a hop between them and the server.
+pub proof fn a_stranger_frames_nobody(settings: Settings, hops: [Hop], at: Size, wanted: Network) {
+  require hops.get(at) is some(:address(stranger))
+    and every proxy in settings.proxies { not proxy.has_address(stranger) }
+  require every hop in hops[..at + 1] { not (hop is :address(sender) and wanted.contains(sender)) }
+  claim not walk(settings, hops).came_by(wanted)
 }
 
 // So a chain needn't be parsed to its end.
