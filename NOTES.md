@@ -62,7 +62,7 @@
 - A client that becomes unknown, or stops being unknown, is a difference. Two unknowns aren't, and
   `diff` counts them in its last line. A new reason for the same client is no difference.
 - `--only` takes just what the settings take as an address, so a port or brackets are refused, though a
-  hop may have them. It's refused even if there are no requests.
+  hop may have them. That's so even if there are no requests. If it's given twice, the last one counts.
 - Control characters and invalid bytes in the output are escaped or replaced.
 
 ## Other rules for logs

@@ -28,6 +28,28 @@ end. A hop is trusted if it's a proxy that may forward to whoever received from 
 | malformed hop | this isn't an address | unknown |
 | end of chain | every hop is trusted | the farthest hop |
 
+## Which requests came from one address?
+
+Give `trace` the option `--only`, with one machine or a network, written as in the proxy settings. It shows
+just the requests that came from there or through there, however the address is spelled, each with its usual line.
+
+    $ out/realclient trace --only 198.51.100.7 examples/current.json examples/requests.txt
+    line 2: 203.0.113.9 (not a proxy); trusted: cdn 198.51.100.7 > balancer 10.0.1.5
+    line 4: 198.51.100.7 (may not forward to server); trusted: none
+    line 5: unknown (malformed hop "unknown"); trusted: cdn 198.51.100.7 > balancer 10.0.1.6
+
+It looks at the peer and the header **as far as the walk goes:** the trusted hops, and the one that stops it.
+An address beyond that isn't matched, since anyone could have written it. So line 5, whose header has
+203.0.113.9 beyond the malformed hop, isn't one of that address's requests:
+
+    $ out/realclient trace --only 203.0.113.9 examples/current.json examples/requests.txt
+    line 2: 203.0.113.9 (not a proxy); trusted: cdn 198.51.100.7 > balancer 10.0.1.5
+    line 3: 203.0.113.9 (not a proxy); trusted: cdn 198.51.100.200 > balancer 10.0.1.5
+
+A malformed hop matches nothing. If no request matches, there's no output, and the exit code is 0. An address
+that the settings would refuse is refused with 2. With `--log-format`, a line that doesn't fit isn't shown,
+but the warning still counts it.
+
 ## What would new settings change?
 
     $ out/realclient diff examples/current.json examples/proposed.json examples/requests.txt
@@ -132,7 +154,8 @@ The proofs don't see into Go. They take its answer for a text as given, whatever
   the same value.
 
 **Reading a log**
-- A format is refused exactly when its peer or its header has no place, and the first place counts.
+- A format is refused exactly when it has `${realip_remote_addr}` or `\$`, or its peer or its header has
+  no place. The first place counts.
 - A line is skipped exactly when it's blank. Any other is a request, whether or not it fits.
 - A line that fits has the peer and the header that are in those places, and its hops are their entries.
   What's proved above holds for those too, once the line is cut.
@@ -156,6 +179,16 @@ The proofs don't see into Go. They take its answer for a text as given, whatever
 - Each trusted hop is a proxy that may forward to its receiver, and the walk stops at the first hop
   that isn't. The reason and the client are as in the table above.
 
+**Showing one address's requests**
+- `--only`'s address is read, or refused, by the same rules as one in the settings.
+- A request matches exactly when the network contains one of its trusted hops, or the first untrusted one.
+  A malformed hop, or a line that doesn't fit, matches nothing.
+- Whatever a stranger writes in a header, their request doesn't match a network that contains neither them
+  nor a hop between them and the server.
+- With or without the option, each verdict that `trace` describes is that of the line that it just read. With
+  it, that request matches. A `trace` that finishes has described as many as matched, or without the option,
+  as many as it read.
+
 **Comparing**
 - A comparison picks out and counts a request exactly when its client differs.
 - It counts a request as unknown exactly when it has no client under either settings. That includes
@@ -174,15 +207,16 @@ The proofs don't see into Go. They take its answer for a text as given, whatever
 - Splitting the input into lines and numbering them, handing each file's settings to the walk as the
   old or the new ones, and passing the exit code on from `main`.
 - That `main` is nginx's stock format, that the option's text is the format that's used, and that a refusal
-  names the right variable. The tests write logs as nginx is documented to, and don't run it.
-- Wording and printing the verdicts, the counts and the `too few` line, and that `trace` prints a
-  verdict for every request. So is counting the lines that don't fit, for the warning.
+  names the right variable or text. The tests write logs as nginx is documented to, and don't run it.
+- That `--only`'s network is handed to `trace`, and that a bad one is refused before any request is read.
+- Wording and printing the verdicts, the counts and the `too few` line, and that `trace` prints each
+  request's line just once. So is counting the lines that don't fit, for the warning.
 - Speed, and that nothing panics or runs out of memory. The proofs are about the calls that finish.
 
-Generated tests compare all that both commands print with a separate model, on chains of up to 101
-hops. Others forge headers from arbitrary bytes against both commands, swap plain forms for wrapped
-ones, and put a mistake anywhere among good settings. Logs are compared with the same model, in three formats,
-with damaged lines and with arbitrary bytes in each field that a visitor fills.
+Generated tests compare all that both commands print, with and without `--only`, with a separate model,
+on chains of up to 101 hops. Others forge headers from arbitrary bytes against both commands, swap plain
+forms for wrapped ones, and put a mistake anywhere among good settings. Logs are compared with the same
+model, in three formats, with damaged lines and with arbitrary bytes in each field that a visitor fills.
 
 A million requests take about 5 seconds and under 20 MB, even with 10,000 networks in the settings.
 A log takes about as long. With 1,000 named proxies, they take twice as long.

@@ -686,6 +686,15 @@ test "--only refuses what the settings would, before any request is read" with s
   })
 }
 
+test "--only picks out the README's requests as it shows" with scenarios {
+  with_tool(() => {
+    all = run_command("trace current requests").stdout
+    lines = all.lines()
+    expect trace_only("198.51.100.7", requests).stdout == printed([lines[0], lines[2], lines[3]])
+    expect trace_only("203.0.113.9", requests).stdout == printed([lines[0], lines[1]])
+  })
+}
+
 test "diff doesn't take --only" with scenarios {
   with_tool(() => {
     refused = run_command("diff --only 10.0.1.5 current current", input: "10.0.1.5\n")
