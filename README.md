@@ -141,15 +141,17 @@ NOTES.md has the finer rules.
 
 ## What's proved
 
-The proofs don't see into Go. They take its answer for a text as given, whatever that is.
+The proofs go from one line of input to its verdict: the client, the reason and the trusted route. Reading
+the files and printing the report are only tested. So is the Go code that turns a text into an address: the
+proofs take its answer as given, whatever that is.
 
 **Reading a request**
-- A line's hops are its entries, nearest first, with none skipped, repeated or moved. Each is the
-  address that Go found in that entry, or is malformed if Go found none or its zone isn't allowed.
-- Reading stops early only if the rest of the line couldn't change the verdict. In `diff`, that holds
+- A request's hops are its peer and then its header's entries from the last, with none skipped, repeated or
+  moved. Each is the address that Go found there, or is malformed if Go found none or its zone isn't allowed.
+- Reading stops early only if the rest of the header couldn't change the verdict. In `diff`, that holds
   for both settings.
-- No bytes at the start of a header can change or move the peer, or the entries after a later comma.
-  That holds even if the peer is empty.
+- Nothing that a visitor writes in the header can change or move the peer, even an empty one, or the entries
+  that proxies added after a comma.
 - An address keeps the bits and the zone that Go found, and its plain and wrapped IPv4 forms become
   the same value.
 
@@ -157,10 +159,11 @@ The proofs don't see into Go. They take its answer for a text as given, whatever
 - A format is refused exactly when it has `${realip_remote_addr}` or `\$`, or its peer or its header has
   no place. The first place counts.
 - A line is skipped exactly when it's blank. Any other is a request, whether or not it fits.
-- A line that fits has the peer and the header that are in those places, and its hops are their entries.
-  What's proved above holds for those too, once the line is cut.
-- If a line was written in the format, with its quotes and backslashes escaped, it fits and gives back the
-  peer and the header that were written, whatever the other fields hold. A header of `-` is none.
+- In a line that fits, the peer and the header are taken from their places in the format, and are then read
+  like any other request's. A header of `-` is none.
+- A whole line that was written in the format, with its fields' quotes and backslashes escaped, always fits.
+  It gives back the peer and the header that were written, whatever the other fields hold. The reverse isn't
+  so: a damaged line, or one in a similar format, may fit too, and get the wrong client.
 - A line that doesn't fit has no client and no trusted hop, and `diff` counts it as unknown.
 
 **Reading settings,** from what the JSON reader and Go give
@@ -183,11 +186,10 @@ The proofs don't see into Go. They take its answer for a text as given, whatever
 - `--only`'s address is read, or refused, by the same rules as one in the settings.
 - A request matches exactly when the network contains one of its trusted hops, or the first untrusted one.
   A malformed hop, or a line that doesn't fit, matches nothing.
-- Whatever a stranger writes in a header, their request doesn't match a network that contains neither them
-  nor a hop between them and the server.
-- With or without the option, each verdict that `trace` describes is that of the line that it just read. With
-  it, that request matches. A `trace` that finishes has described as many as matched, or without the option,
-  as many as it read.
+- A visitor can't make their request match by naming an address in the header. That holds if their own
+  address is in no proxy's network, and each proxy on the way added its sender to the header.
+- `trace` picks only matching requests to show, each with its own line's verdict. If it finishes, it has picked
+  as many as matched. Without the option, every request matches.
 
 **Comparing**
 - A comparison picks out and counts a request exactly when its client differs.
@@ -200,17 +202,20 @@ The proofs don't see into Go. They take its answer for a text as given, whatever
 
 ## What's only tested
 
-- Go's parsing of addresses, ports and networks, and that a text gets the same answer whatever else is
-  in its batch. That Go gives one answer for each text is checked on every call.
-- That a port means the same after a wrapped IPv4 address as after a plain one, since Go reads it.
+- Reading addresses, brackets, ports and networks, by net/netip and by this tool's own Go code. So it's only
+  tested that every spelling of an address, wrapped or plain, with or without a port, means the same.
+- That Go's answer for a text doesn't depend on the others that it's given. That it gives one answer for each
+  text is checked on every call.
 - That the JSON reader refuses a missing, unknown or repeated field, or a repeated proxy.
-- Splitting the input into lines and numbering them, handing each file's settings to the walk as the
-  old or the new ones, and passing the exit code on from `main`.
+- Splitting the input into lines, numbering them and leaving none out.
+- Handing each file's settings to the walk as the old or the new ones, and ending with the exit code that was
+  worked out.
 - That `main` is nginx's stock format, that the option's text is the format that's used, and that a refusal
   names the right variable or text. The tests write logs as nginx is documented to, and don't run it.
 - That `--only`'s network is handed to `trace`, and that a bad one is refused before any request is read.
 - Wording and printing the verdicts, the counts and the `too few` line, and that `trace` prints each
-  request's line just once. So is counting the lines that don't fit, for the warning.
+  request's line just once, in order.
+- Counting the lines that don't fit, for the warning.
 - Speed, and that nothing panics or runs out of memory. The proofs are about the calls that finish.
 
 Generated tests compare all that both commands print, with and without `--only`, with a separate model,
