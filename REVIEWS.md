@@ -42,3 +42,39 @@ nginx itself wasn't run. The worst come first.
    `6.6.6.6` to the balancer is taken for the CDN, so the request is 6.6.6.6's, for `--only` too.
 6. **A tab after a comma hides a logged client.** The header `203.0.113.9,\x09198.51.100.7`, as nginx would
    escape it, has a malformed hop. With the tab itself, the client is 203.0.113.9.
+
+## 2027-01-06, a second review, at 8a4e2f3
+
+**No bug found.** This one looked where the first didn't, on the built program:
+
+- Arguments that are empty, misplaced, repeated or `-`, and settings from standard input. 25 odd settings
+  files, with escaped or control characters in names, nulls, text after the end and deep nesting.
+- Direction marks in a hop, a byte order mark in mid-file, NULs before a peer, and line breaks in a format.
+- 78,400 requests whose stopping hop is at every offset, behind padded ports and blanks, with `--only` and
+  with `diff` both ways round. All got the right client.
+- A pipe that gives a byte at a time, doesn't block, or is idle for a minute. A run that's paused or
+  signaled, or whose Go process is killed, which gives 101. Output appended to the file being read.
+- 300 proxies that all forward to each other. If they share one network too, 20,000 requests take 7 s.
+- A release, which passed, and took 5.4 s for a million requests, as README.md says.
+
+### For the owner to decide
+
+These are in addition to the six above, and none breaks a written rule. The settings are
+examples/current.json. The worst come first.
+
+1. **`diff` gives 0 for settings that let anyone forge.** Change the CDN's network to `0.0.0.0/0`, and
+   compare on `10.0.1.5 203.0.113.9` and `10.0.1.5 203.0.113.9, 198.51.100.7`. The visitor is now trusted
+   as a proxy, but only the reason changes, so nothing is shown. Yet under the new settings,
+   `10.0.1.5 6.6.6.6, 203.0.113.9` has the client 6.6.6.6. A sample with no forgery in it can't show that.
+2. **A log's lines still fit after `grep` has put a prefix on them.** Give `grep 06/Jan a.log b.log` to
+   `trace --log-format main --only 203.0.113.9`, where both files hold examples/access.log's first line.
+   There's no output and no warning, and the exit code is 0, since the peer `a.log:10.0.1.5` is malformed.
+   With a line number, as from `grep -n`, the peer 2001:db8::7 becomes the client `12:2001:db8::7`.
+3. **A second `--only` drops the first, with no warning.** On examples/requests.txt,
+   `--only 203.0.113.9 --only 192.0.2.1` shows nothing, though the first has two requests. Someone with two
+   addresses in a report would take both to be absent. Nor is a bad first address refused.
+4. **IPv6 with a port and no brackets can be another machine.** If a proxy joins 2001:db8::7 and port 4711,
+   `10.0.1.5 2001:db8::7:4711` has the client 2001:db8::7:4711, and `--only 2001:db8::7` misses it.
+5. **Many runs at once are slower than the same runs in turn.** On 4 processors, 60 traces of 100,000
+   requests each, as for a folder of rotated logs, took 117 s at once and 29 s in turn, with the release.
+   Their output was the same. Four at once were faster than in turn.
