@@ -575,13 +575,31 @@ test "direct visitors don't give an all-clear to a log in another format" with s
   })
 }
 
-test "an all-clear still warns of a line that doesn't fit" with scenarios {
+test "the warning numbers a line that doesn't fit as the output would" with scenarios {
   input =
     printed([logged("10.0.1.5", via_cdn), logged("10.0.1.5", "-")]) + "\n".repeat(1000) + "junk"
   stdout = "0 of 3 requests would be attributed differently; 1 would still have an unknown client\n"
   with_tool(() => {
     expect run_command("diff --log-format main current proposed", input: input)
-      == CommandResult { stdout, stderr: misfit_warning(1, first: 1003) }
+      == CommandResult { exit_code: 2, stdout, stderr: misfit_warning(1, first: 1003) }
+  })
+}
+
+// The README's settings, with another network for the CDN.
+fn with_cdn(network: Str) -> List<u8> { current.replace("198.51.100.0/24", network) }
+
+test "a line that doesn't fit may hide a change, so there's no all-clear" with scenarios {
+  input = printed([
+    logged("10.0.1.5", via_cdn),
+    logged("10.0.1.5", "-"),
+    logged("10.0.1.5", "203.0.113.9, 198.51.100.200") + " 0.003",
+  ])
+
+  stdout = "0 of 3 requests would be attributed differently; 1 would still have an unknown client\n"
+  with_tool(() => {
+    write_file("narrow", with_cdn("198.51.100.0/25"))
+    expect run_command("diff --log-format main current narrow", input: input)
+      == CommandResult { exit_code: 2, stdout, stderr: misfit_warning(1, first: 3) }
   })
 }
 
