@@ -190,18 +190,23 @@ spec fn some_client_was_known() -> Bool {
   }
 }
 
+spec fn every_line_fit() -> Bool {
+  every walk.read_request returned request { request is not some(:misfit) }
+}
+
 fn run(command: Command) -> u8 {
   claim if succeeds {
     every compare_requests returned tally {
       is_mostly_known = 2 * (tally.requests - tally.unknown) > tally.requests
-      result == (if tally.changed > 0 { 1 } else if is_mostly_known { 0 } else { 2 })
+      is_understood = is_mostly_known and every_line_fit()
+      result == (if tally.changed > 0 { 1 } else if is_understood { 0 } else { 2 })
     }
   }
 
-  // **No false all-clear.** However the counts are weighed, 0 means that a real client was
-  // compared, and that none changed.
+  // **No false all-clear.** However the counts are weighed, 0 means that every line was read, that
+  // a real client was compared, and that none changed.
   claim if succeeds and command is :diff(..) and result == 0 {
-    some_client_was_known() and no_client_changed()
+    every_line_fit() and some_client_was_known() and no_client_changed()
   }
 
   var misfits = Misfits.new()

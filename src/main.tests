@@ -874,7 +874,7 @@ fn expect_input_as_modeled(
   expected = if changed > 0 {
     CommandResult { exit_code: 1, stdout }
   } else if known > unknown {
-    CommandResult { stdout }
+    CommandResult { exit_code: if samples.any(sample => sample is none) { 2 } else { 0 }, stdout }
   } else {
     too_few_known(stdout)
   }
@@ -1067,15 +1067,33 @@ fn Visit.line(self, layout: Layout) -> List<u8> {
   }
 }
 
+fn expect_log_as_modeled(before: World, after: World, layout: Layout, visits: [Visit]) {
+  samples = visits.map(visit => if visit.damage is none { some(visit.sample) } else { none })
+  input = visits.flat_map(visit => visit.line(layout) + ['\n'])
+  expect_input_as_modeled(before, after, samples, input, layout.option())
+}
+
 test "both commands agree with the model on a log, whatever visitors put in the other fields" (
   before: World,
   after: World,
   layout: Layout,
   visits: List<Visit>,
 ) with scenarios {
-  samples = visits.map(visit => if visit.damage is none { some(visit.sample) } else { none })
-  input = visits.flat_map(visit => visit.line(layout) + ['\n'])
-  expect_input_as_modeled(before, after, samples, input, layout.option())
+  expect_log_as_modeled(before, after, layout, visits)
+}
+
+// A generated log seldom has a damaged line, no change and mostly known clients, all at once.
+test "they agree on one damaged line, wherever it is among good ones" (
+  layout: Layout,
+  damage: Damage,
+  good_lines: Count,
+  place: u8,
+) with scenarios {
+  sample = Sample { peer: Sent { machine: :stranger, is_wrapped: false }, header: [] }
+  good = Visit { sample, other: [], is_json: false, damage: none }
+  var visits = List.filled(good_lines, good)
+  visits.insert(Int(place) % (good_lines + 1), Visit { ..good, damage })
+  expect_log_as_modeled(looped, looped, layout, visits)
 }
 
 test "no bytes beyond the first untrusted hop change the output for a log" (
