@@ -19,7 +19,7 @@
 5. A comparison shows every request whose client would change, and no other.
 6. A mistake in my proxy settings is refused, and never guessed at.
 7. `diff` exits with 0 only when no client would change and more than half of the requests have a known
-   client.
+   client. It never does if any line didn't fit the log format.
 8. In a log that escapes quotes and backslashes, nothing that a visitor sends in another field, such as
    the URL, user name or user agent, changes a request's answer or hides the request.
 9. A log's line that fits the format gets the answer that its peer and header call for. One that doesn't

@@ -64,7 +64,8 @@ but the warning still counts it.
 | `diff` exits with | When |
 |-|-|
 | 1 | any client would change, however many requests are unknown |
-| 0 | none would change, and more than half of the requests have a known client |
+| 0 | none would change, more than half of the requests have a known client, and every line of a log fits |
+| 2 | none would change, but a line doesn't fit the log format, and so may hide a change |
 | 2 | none would change, but only half or fewer have a known client, or there are no requests |
 
 In the last case, it still prints its counts, and says on standard error that there are too few requests

@@ -163,6 +163,9 @@ fn compare_requests(
     some_client_was_known()
   }
 
+  claim if succeeds { misfits.count >= old misfits.count }
+  claim if succeeds { (misfits.count == old misfits.count) == every_line_fit() }
+
   var tally = Tally.new()
   io.with_stdout(add => {
     both = [copy current, copy proposed]
@@ -226,7 +229,7 @@ fn run(command: Command) -> u8 {
         format,
         edit misfits,
       )
-      conclude(tally)
+      conclude(tally, misfits)
     }
   }
 
@@ -238,10 +241,14 @@ fn run(command: Command) -> u8 {
 }
 
 // Returns diff's exit code.
-fn conclude(tally: Tally) -> u8 {
+fn conclude(tally: Tally, misfits: Misfits) -> u8 {
   if tally.changed > 0 { return exit_changed }
-  if tally.is_mostly_known() { return 0 }
-  io.report(exit_trouble, "realclient: too few requests with a known client to compare")
+  if not tally.is_mostly_known() {
+    return io.report(exit_trouble, "realclient: too few requests with a known client to compare")
+  }
+
+  // A line that doesn't fit may hide a change.
+  if misfits.count > 0 { exit_trouble } else { 0 }
 }
 
 fn main() -> u8 {
