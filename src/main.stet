@@ -6,8 +6,8 @@ import cli
 import io
 import system
 import ./comparison { Tally }
+import ./line_count { LineCount }
 import ./log_format { LogFormat }
-import ./misfits { Misfits }
 import ./network { Network }
 import ./proxies { Settings }
 import ./report
@@ -79,7 +79,7 @@ fn for_each_request(
   file: cli.File?,
   format: LogFormat?,
   all_settings: [Settings],
-  edit misfits: Misfits,
+  edit misfits: LineCount,
   handle: fn(Int, Request) fails io.Error,
 ) {
   var line_number = 0
@@ -97,7 +97,7 @@ fn trace_requests(
   requests: cli.File?,
   format: LogFormat?,
   only: Network?,
-  edit misfits: Misfits,
+  edit misfits: LineCount,
 ) {
   // Each verdict that's shown is that of the whole line that was just read.
   claim before report.describe(verdict) {
@@ -132,7 +132,7 @@ fn compare_requests(
   proposed: Settings,
   requests: cli.File?,
   format: LogFormat?,
-  edit misfits: Misfits,
+  edit misfits: LineCount,
 ) -> Tally {
   // Each line is read far enough for both settings, and those are the ones that are compared.
   claim before Tally.compare(_, first, second, compared) {
@@ -212,7 +212,7 @@ fn run(command: Command) -> u8 {
     every_line_fit() and some_client_was_known() and no_client_changed()
   }
 
-  var misfits = Misfits.new()
+  var misfits = LineCount.new()
   exit_code: u8 = match command {
     :trace(settings, requests, options) => {
       format = read_format(options.log_format)
@@ -241,7 +241,7 @@ fn run(command: Command) -> u8 {
 }
 
 // Returns diff's exit code.
-fn conclude(tally: Tally, misfits: Misfits) -> u8 {
+fn conclude(tally: Tally, misfits: LineCount) -> u8 {
   if tally.changed > 0 { return exit_changed }
   if not tally.is_mostly_known() {
     return io.report(exit_trouble, "realclient: too few requests with a known client to compare")

@@ -2,8 +2,8 @@
 import json
 import printf
 import ./comparison { Change, Tally }
+import ./line_count { LineCount }
 import ./log_format { Hazard, Missing }
-import ./misfits { Misfits }
 import ./proxies
 import ./walk { Trusted, Verdict }
 
@@ -28,7 +28,7 @@ pub fn summarize(tally: Tally) -> Text {
 }
 
 // Returns none if every line fit.
-pub fn describe_misfits(misfits: Misfits) -> Text? {
+pub fn describe_misfits(misfits: LineCount) -> Text? {
   first = try misfits.first_line
   lines = misfits.count.with_noun("line doesn't", "lines don't")
   "{lines} fit the log format; the first is line {first}"
