@@ -29,6 +29,11 @@ fn too_few_known(stdout: Str) -> CommandResult {
   CommandResult { ..trouble("too few requests with a known client to compare"), stdout }
 }
 
+fn trust_warning(count: Int, first: Int) -> Text {
+  counted: Text = if count == 1 { "1 unchanged request" } else { "{count} unchanged requests" }
+  "realclient: more hops would be trusted in {counted}; the first is line {first}\n"
+}
+
 test "trace gives each request's client, reason and route" with scenarios {
   stdout = printed([
     "line 2: 203.0.113.9 (not a proxy); trusted: cdn 198.51.100.7 > balancer 10.0.1.5",
@@ -63,9 +68,10 @@ test "diff shows the requests whose client would change, and exits with 1" with 
 }
 
 test "a new reason for the same client isn't a difference" with scenarios {
+  stdout = "0 of 2 requests would be attributed differently\n"
   with_tool(() => {
     expect run_command("diff current proposed", input: "198.51.100.7\n198.51.100.200")
-      == CommandResult { stdout: "0 of 2 requests would be attributed differently\n" }
+      == CommandResult { stdout, stderr: trust_warning(1, first: 1) }
   })
 }
 
@@ -600,6 +606,40 @@ test "a line that doesn't fit may hide a change, so there's no all-clear" with s
     write_file("narrow", with_cdn("198.51.100.0/25"))
     expect run_command("diff --log-format main current narrow", input: input)
       == CommandResult { exit_code: 2, stdout, stderr: misfit_warning(1, first: 3) }
+  })
+}
+
+test "diff warns of settings that would take a visitor for a proxy" with scenarios {
+  input = printed(["10.0.1.5 203.0.113.9", "10.0.1.5 {via_cdn}"])
+  stdout = "0 of 2 requests would be attributed differently\n"
+  stderr = "realclient: more hops would be trusted in 1 unchanged request; the first is line 1\n"
+  with_tool(() => {
+    write_file("wide", with_cdn("0.0.0.0/0"))
+    expect run_command("diff current wide", input: input) == CommandResult { stdout, stderr }
+    expect run_command("diff wide current", input: input) == CommandResult { stdout }
+  })
+}
+
+test "that warning leaves out a request whose client would change" with scenarios {
+  input = printed([
+    "10.0.1.5 6.6.6.6, 203.0.113.9",
+    "10.0.1.5",
+    "10.0.1.5 ::ffff:203.0.113.9, 203.0.113.9",
+    "192.0.2.4",
+    "10.0.1.5 192.0.2.4",
+  ])
+
+  stdout = printed([
+    "line 1: 203.0.113.9 -> 6.6.6.6",
+    "  old: 203.0.113.9 (not a proxy); trusted: balancer 10.0.1.5",
+    "  new: 6.6.6.6 (may not forward to cdn); trusted: cdn 203.0.113.9 > balancer 10.0.1.5",
+    "1 of 5 requests would be attributed differently",
+  ])
+
+  with_tool(() => {
+    write_file("wide", with_cdn("0.0.0.0/0"))
+    expect run_command("diff current wide", input: input)
+      == CommandResult { exit_code: 1, stdout, stderr: trust_warning(2, first: 3) }
   })
 }
 
