@@ -643,6 +643,28 @@ test "that warning leaves out a request whose client would change" with scenario
   })
 }
 
+test "it comes after too few, and before the lines that don't fit" with scenarios {
+  input = printed(["junk", logged("10.0.1.5", "203.0.113.9")])
+  stdout = "0 of 2 requests would be attributed differently; 1 would still have an unknown client\n"
+  stderr = too_few_known(stdout).stderr + trust_warning(1, first: 2) + misfit_warning(1, first: 1)
+  with_tool(() => {
+    write_file("wide", with_cdn("0.0.0.0/0"))
+    expect run_command("diff --log-format main current wide", input: input)
+      == CommandResult { exit_code: 2, stdout, stderr }
+  })
+}
+
+test "no bytes beyond where both walks stop change it" (pieces: List<Forgery>) with scenarios {
+  headers: List<Text> = [via_cdn, "203.0.113.9, 203.0.113.9", "junk, 198.51.100.7"]
+  input = headers.flat_map(header => concat(["10.0.1.5 ", forged_header(pieces), ",{header}\n"]))
+  stdout = "0 of 3 requests would be attributed differently; 1 would still have an unknown client\n"
+  with_tool(() => {
+    write_file("wide", with_cdn("0.0.0.0/0"))
+    expect run_command("diff current wide", input: input)
+      == CommandResult { stdout, stderr: trust_warning(1, first: 2) }
+  })
+}
+
 fn trace_only(address: Str, input: [u8]) -> CommandResult {
   run_command(shlex.join(["trace", "--only", address, "current"]), input: input)
 }
@@ -845,7 +867,7 @@ fn World.follow(self, hops: [Machine?], at: Int, receiver: Int, edit reached: Se
 }
 
 // `senders` are the machines among the hops, as far as the first one that isn't trusted.
-data Expected { client: Text, line: Text, senders: List<Machine> = [] }
+data Expected { client: Text, line: Text, senders: List<Machine> = [], trusted_hops: Int = 0 }
 
 // A request with no sample is a line that doesn't fit the log format.
 fn World.expected(self, request: Sample?) -> Expected {
@@ -873,7 +895,12 @@ fn World.expected(self, request: Sample?) -> Expected {
 
   trusted: Text = if route.is_empty() { "none" } else { route.join(" > ") }
   senders = hops.first_items(route.size + 1).filter_map(hop => hop)
-  Expected { client, line: "{client} ({reason}); trusted: {trusted}", senders }
+  Expected {
+    client,
+    line: "{client} ({reason}); trusted: {trusted}",
+    senders,
+    trusted_hops: route.size,
+  }
 }
 
 fn expect_as_modeled(before: World, after: World, samples: [Sample]) {
@@ -891,6 +918,7 @@ fn expect_input_as_modeled(
   options: Str,
 ) {
   var traced = "", compared = "", changed = 0, unknown = 0, known = 0
+  var more_trusted = List<Int>()
   for index, sample in samples {
     (was, now) = (before.expected(sample), after.expected(sample))
     traced.add("line {index + 1}: {was.line}\n")
@@ -902,6 +930,10 @@ fn expect_input_as_modeled(
       unknown += 1
     } else {
       known += 1
+    }
+
+    if was.client == now.client and now.trusted_hops > was.trusted_hops {
+      more_trusted.push(index + 1)
     }
   }
 
@@ -924,13 +956,14 @@ fn expect_input_as_modeled(
     none => ""
   }
 
+  trust = more_trusted.first().map(first => trust_warning(more_trusted.size, first)) else ""
   with_tool(() => {
     write_file("before", before.settings())
     write_file("after", after.settings())
     expect run_command("trace {options} before", input: input)
       == CommandResult { stdout: traced, stderr: warning }
     expect run_command("diff {options} before after", input: input)
-      == CommandResult { ..expected, stderr: expected.stderr + warning }
+      == CommandResult { ..expected, stderr: expected.stderr + trust + warning }
 
     for range in Range.all {
       shown = before.traced_within(range, samples)
@@ -1002,7 +1035,8 @@ test "they agree wherever in a batch the walk stops, and however it does" with s
   }
 }
 
-test "they agree on every small mix of known, unknown and changed clients" with scenarios {
+test "they agree on every small mix of known, unknown, newly trusted and changed clients"
+    with scenarios {
   junk = Sent { machine: none, is_wrapped: false }
   proxy = Sent { machine: :first, is_wrapped: false }
   known = Sample { peer: proxy, header: [] }
@@ -1011,7 +1045,9 @@ test "they agree on every small mix of known, unknown and changed clients" with 
   samples = List.filled(each(0..=3), known)
     + List.filled(each(0..=3), unknown)
     + List.filled(each(0..=1), changed)
-  expect_as_modeled(looped, World { ..looped, links: [[false; 4]; 3] }, samples)
+  unlinked = World { ..looped, links: [[false; 4]; 3] }
+  (before, after) = each((looped, unlinked), (unlinked, looped))
+  expect_as_modeled(before, after, samples)
 }
 
 test "wrapping the hops and the networks doesn't change a byte of the output" (
