@@ -12,7 +12,8 @@
 ## Rules that must always hold
 
 1. Nothing written beyond the first untrusted hop ever affects the answer, or the exit code, in a log too.
-   That includes which requests `--only` shows.
+   That includes which requests `--only` shows, and every warning. In `diff`, it means beyond where both
+   walks stop.
 2. A malformed hop stops the walk and is never skipped.
 3. An IPv4 address gets the same treatment in its plain and wrapped forms, with or without a port.
 4. A hop is trusted exactly when it's one of my proxies, and may forward to whoever received from it.
@@ -63,6 +64,8 @@
   `diff` counts them in its last line. A new reason for the same client is no difference.
 - `--only` takes just what the settings take as an address, so a port or brackets are refused, though a
   hop may have them. That's so even if there are no requests. If it's given twice, the last one counts.
+- Each warning comes once, at the end of a run: after any `too few` line, and with the count of lines that
+  don't fit last. A run that ends early, because it can't read or write, gives none.
 - Control characters and invalid bytes in the output are escaped or replaced.
 
 ## Other rules for logs
@@ -81,5 +84,3 @@
 - Only a header of exactly `-` means that none was sent. With blanks around it, among other entries or as
   the peer, a `-` is a malformed hop.
 - Escapes aren't undone, so an entry that has one is malformed.
-- The count of lines that don't fit comes last, after any `too few` line. A run that ends early, because
-  it can't read or write, doesn't give it.

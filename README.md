@@ -74,6 +74,13 @@ wrong file.** Without `--log-format`, a line that begins with the address of som
 a known client, whatever follows. So an access log that's read without it can get 0 if most of its visitors
 came directly. Nor does 0 say anything about traffic that your sample leaves out.
 
+**Settings that trust too much may change no client.** Widen the CDN to `0.0.0.0/0`, and the visitor in
+`10.0.1.5 203.0.113.9` is still the client, but now passes for a proxy, and could name anyone. So `diff` counts
+the requests that keep their client but have more trusted hops. It warns of them on standard error, which
+doesn't change the exit code:
+
+    realclient: more hops would be trusted in 1 unchanged request; the first is line 1
+
 Both commands also exit with 2 for wrong arguments, wrong settings, a log format that they can't use, a
 file that can't be read or output that can't be written. Otherwise `trace` exits with 0, unless it crashes.
 

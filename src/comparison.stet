@@ -1,4 +1,5 @@
 // Finds the requests that new settings would attribute differently.
+import ./line_count { LineCount }
 import ./proxies { Settings }
 import ./walk { Request, Verdict }
 
@@ -6,10 +7,14 @@ pub data Change { before: Verdict, after: Verdict }
 
 // `unknown` counts the requests that have no client under either settings. They haven't changed,
 // but a file in the wrong format is nothing else, and that mustn't look like an all-clear.
+//
+// `more_trusted` has those that keep their client, but with more trusted hops. That client may be
+// a visitor who would now pass for a proxy, and only hasn't forged anything yet.
 pub type Tally {
   pub readonly requests: Int = 0,
   pub readonly changed: Int = 0,
   pub readonly unknown: Int = 0,
+  pub readonly more_trusted: LineCount = LineCount.new(),
 }
   // No request is counted as both changed and unknown.
   claim 0 <= @changed and 0 <= @unknown and @changed + @unknown <= @requests
@@ -29,6 +34,7 @@ pub fn Tally.compare(
   current: Settings,
   proposed: Settings,
   request: Request,
+  line_number: Int,
 ) -> Change? {
   claim (result is none)
     == (request.verdict(current).client() == request.verdict(proposed).client())
@@ -55,6 +61,7 @@ pub fn Tally.compare(
   @requests += 1
   if before.client() == after.client() {
     if before.client() is none { @unknown += 1 }
+    if after.route.size > before.route.size { @more_trusted.add(line_number) }
     return none
   }
 

@@ -135,7 +135,7 @@ fn compare_requests(
   edit misfits: LineCount,
 ) -> Tally {
   // Each line is read far enough for both settings, and those are the ones that are compared.
-  claim before Tally.compare(_, first, second, compared) {
+  claim before Tally.compare(_, first, second, compared, _) {
     identical(first, current)
       and identical(second, proposed)
       and last walk.read_request(line, _, _) returned some(request)
@@ -170,7 +170,7 @@ fn compare_requests(
   io.with_stdout(add => {
     both = [copy current, copy proposed]
     for_each_request(requests, format, both, edit misfits, (line_number, request) => {
-      if tally.compare(current, proposed, request) is some(change) {
+      if tally.compare(current, proposed, request, line_number) is some(change) {
         add("line {line_number}: {report.describe_change(change)}\n")
       }
     })
@@ -182,13 +182,13 @@ fn compare_requests(
 }
 
 spec fn no_client_changed() -> Bool {
-  every Tally.compare(_, current, proposed, request) returned _ {
+  every Tally.compare(_, current, proposed, request, _) returned _ {
     request.verdict(current).client() == request.verdict(proposed).client()
   }
 }
 
 spec fn some_client_was_known() -> Bool {
-  any Tally.compare(_, current, _, request) returned _ {
+  any Tally.compare(_, current, _, request, _) returned _ {
     request.verdict(current).client() is not none
   }
 }
@@ -229,15 +229,18 @@ fn run(command: Command) -> u8 {
         format,
         edit misfits,
       )
-      conclude(tally, misfits)
+      conclusion = conclude(tally, misfits)
+      warn(report.describe_more_trusted(tally.more_trusted))
+      conclusion
     }
   }
 
-  if report.describe_misfits(misfits) is some(warning) {
-    Log.line("realclient: {system.unquoted_line(warning)}")
-  }
-
+  warn(report.describe_misfits(misfits))
   exit_code
+}
+
+fn warn(warning: Text?) {
+  if warning is some(text) { Log.line("realclient: {system.unquoted_line(text)}") }
 }
 
 // Returns diff's exit code.

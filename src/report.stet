@@ -34,6 +34,12 @@ pub fn describe_misfits(misfits: LineCount) -> Text? {
   "{lines} fit the log format; the first is line {first}"
 }
 
+pub fn describe_more_trusted(more_trusted: LineCount) -> Text? {
+  first = try more_trusted.first_line
+  requests = more_trusted.count.with_noun("unchanged request")
+  "more hops would be trusted in {requests}; the first is line {first}"
+}
+
 pub fn describe_missing(missing: Missing) -> Text {
   var needs = List<Text>()
   if missing.peer is some(peer) {
