@@ -669,6 +669,11 @@ fn trace_only(address: Str, input: [u8]) -> CommandResult {
   run_command(shlex.join(["trace", "--only", address, "current"]), input: input)
 }
 
+fn left_out_warning(count: Int, first: Int) -> Text {
+  counted: Text = if count == 1 { "1 request" } else { "{count} requests" }
+  "realclient: --only left out {counted} stopped by a malformed hop; the first is line {first}\n"
+}
+
 test "--only shows an address's requests, however it's spelled, and no others" with scenarios {
   input = printed([
     "# a sample",
@@ -730,7 +735,10 @@ test "naming an address beyond the first untrusted hop doesn't make a request it
     "10.0.1.5 203.0.113.9, 10.0.1.6",
   ])
 
-  with_tool(() => { expect trace_only("203.0.113.9", input) == CommandResult {} })
+  stderr = left_out_warning(2, first: 2)
+  with_tool(() => {
+    expect trace_only("203.0.113.9", input) == CommandResult { stderr }
+  })
 }
 
 test "--only hides a line that doesn't fit, but the warning counts it" with scenarios {
@@ -749,6 +757,45 @@ test "--only hides a line that doesn't fit, but the warning counts it" with scen
   with_tool(() => {
     expect run_command("trace --log-format main --only ::ffff:10.0.1.5 current", input: input)
       == CommandResult { stdout, stderr: misfit_warning(1, first: 2) }
+  })
+}
+
+test "--only warns of a log's lines that have gained a prefix" with scenarios {
+  line = logged("10.0.1.5", via_cdn)
+  input = printed(["--", "a.log:{line}", "b.log:{line}"])
+  stderr = printed([
+    "realclient: --only left out 2 requests stopped by a malformed hop; the first is line 2",
+    "realclient: 1 line doesn't fit the log format; the first is line 1",
+  ])
+
+  with_tool(() => {
+    expect run_command("trace --log-format main --only 203.0.113.9 current", input: input)
+      == CommandResult { stderr }
+  })
+}
+
+test "and of a log that's read without --log-format" with scenarios {
+  with_tool(() => {
+    expect trace_only("203.0.113.9", logged("10.0.1.5", via_cdn))
+      == CommandResult { stderr: left_out_warning(1, first: 1) }
+  })
+}
+
+test "but not of a request that it shows, or whose walk stopped sooner" with scenarios {
+  input = printed([
+    "10.0.1.5 unknown, 198.51.100.7",
+    "10.0.1.5 junk, 203.0.113.9",
+    "10.0.1.5 198.51.100.7, unknown",
+    "192.0.2.4 junk",
+  ])
+
+  stdout = printed([
+    `line 1: unknown (malformed hop "unknown"); trusted: cdn 198.51.100.7 > balancer 10.0.1.5`,
+  ])
+
+  with_tool(() => {
+    expect trace_only("198.51.100.7", input)
+      == CommandResult { stdout, stderr: left_out_warning(1, first: 3) }
   })
 }
 
