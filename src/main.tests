@@ -1013,26 +1013,29 @@ fn expect_input_as_modeled(
       == CommandResult { ..expected, stderr: expected.stderr + trust + warning }
 
     for range in Range.all {
-      shown = before.traced_within(range, samples)
+      (shown, left_out) = before.traced_within(range, samples)
       for address in [range.plain, range.wrapped] {
         expect run_command("trace {options} --only {address} before", input: input)
-          == CommandResult { stdout: shown, stderr: warning }
+          == CommandResult { stdout: shown, stderr: left_out + warning }
       }
     }
   })
 }
 
-// What `trace --only` prints.
-fn World.traced_within(self, range: Range, samples: [Sample?]) -> Text {
-  var traced = ""
+// What `trace --only` prints, and its warning of the unknown clients that it leaves out. Lines that
+// don't fit have their own.
+fn World.traced_within(self, range: Range, samples: [Sample?]) -> (Text, Text) {
+  var traced = "", left_out = List<Int>()
   for index, sample in samples {
     expected = @expected(sample)
     if expected.senders.any(machine => is_member(machine, range)) {
       traced.add("line {index + 1}: {expected.line}\n")
+    } else if expected.client == "unknown" and sample is not none {
+      left_out.push(index + 1)
     }
   }
 
-  traced
+  (traced, left_out.first().map(first => left_out_warning(left_out.size, first)) else "")
 }
 
 test "both commands agree with the model" (before: World, after: World, samples: List<Sample>)
@@ -1239,14 +1242,15 @@ test "no bytes beyond the first untrusted hop change the output for a log" (
 
   // Four of the seven have a client, so one fewer would turn the 0 into a 2.
   with_tool(() => {
-    for (command, exit_code) in [
-      ("trace current", 0),
-      ("trace --only 10.0.0.0/8 current", 0),
-      ("diff current current", 0),
-      ("diff current proposed", 1),
+    for (command, exit_code, stderr) in [
+      ("trace --only 10.0.0.0/8 current", 0, left_out_warning(1, first: 7)),
+      ("trace --only 10.0.0.1 current", 0, left_out_warning(3, first: 3)),
+      ("trace current", 0, ""),
+      ("diff current current", 0, ""),
+      ("diff current proposed", 1, ""),
     ] {
       honest = run_command("{command} {layout.option()}", input: honest_input)
-      expect honest.exit_code == exit_code and honest.stderr == ""
+      expect honest.exit_code == exit_code and honest.stderr == stderr
       expect run_command("{command} {layout.option()}", input: forged_input) == honest
     }
   })
