@@ -2,18 +2,12 @@
 
 ## Open questions
 
-- **Should `--only` match an entry beyond the first untrusted hop?** The ticket says "in their header",
-  but rule 1 says that nothing written there affects the answer, and the ticket doesn't lift it. So we
-  match only the trusted hops and the first untrusted one. Otherwise a stranger could put their own
-  requests among those of any address, by naming it in a header. The cost is that an address isn't found
-  behind a proxy that the settings don't trust, or behind a malformed hop. Searching there would need an
-  exception to rule 1, perhaps as an option of its own.
+None.
 
 ## Rules that must always hold
 
 1. Nothing written beyond the first untrusted hop ever affects the answer, or the exit code, in a log too.
-   That includes which requests `--only` shows, and every warning. In `diff`, it means beyond where both
-   walks stop.
+   Nor does it affect a warning. In `diff`, that means beyond where both walks stop.
 2. A malformed hop stops the walk and is never skipped.
 3. An IPv4 address gets the same treatment in its plain and wrapped forms, with or without a port.
 4. A hop is trusted exactly when it's one of my proxies, and may forward to whoever received from it.
@@ -28,6 +22,8 @@
 10. A request that `--only` shows has exactly the line that it has without the option, with the same
     number, in the same order.
 11. However `--only`'s address or a hop is spelled, the same requests are shown.
+12. `--only` never matches an entry beyond the first untrusted hop.
+13. With `--only`, every request with an unknown client is either shown or counted in exactly one warning.
 
 ## Other rules
 

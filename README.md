@@ -50,6 +50,14 @@ A malformed hop matches nothing. If no request matches, there's no output, and t
 that the settings would refuse is refused with 2. With `--log-format`, a line that doesn't fit isn't shown,
 but the warning still counts it.
 
+A request that a malformed hop stopped could be anyone's. So if any of those are left out, the run ends by
+counting them on standard error, as the one above does with this line:
+
+    realclient: --only left out 1 request stopped by a malformed hop; the first is line 5
+
+If there are many, the log's lines may have gained a prefix, as in `a.log:10.0.1.5`, or you may have forgotten
+`--log-format`.
+
 ## What would new settings change?
 
     $ out/realclient diff examples/current.json examples/proposed.json examples/requests.txt

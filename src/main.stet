@@ -92,13 +92,15 @@ fn for_each_request(
   })
 }
 
+// Returns the count of the requests that were left out and that a malformed hop stopped. Any of
+// them may have come from the wanted network.
 fn trace_requests(
   settings: Settings,
   requests: cli.File?,
   format: LogFormat?,
   only: Network?,
   edit misfits: LineCount,
-) {
+) -> LineCount {
   // Each verdict that's shown is that of the whole line that was just read.
   claim before report.describe(verdict) {
     last walk.read_request(line, _, _) returned some(request)
@@ -114,13 +116,20 @@ fn trace_requests(
     )
   }
 
+  var left_out = LineCount.new()
   io.with_stdout(add => {
     for_each_request(requests, format, [copy settings], edit misfits, (line_number, request) => {
       verdict = request.verdict(settings)
-      if only is some(wanted) and not verdict.came_by(wanted) { return }
+      if only is some(wanted) and not verdict.came_by(wanted) {
+        if verdict.stop is :malformed(_) { left_out.add(line_number) }
+        return
+      }
+
       add("line {line_number}: {report.describe(verdict)}\n")
     })
   })
+
+  left_out
 }
 
 spec fn is_wanted(verdict: Verdict, only: Network?) -> Bool {
@@ -217,7 +226,8 @@ fn run(command: Command) -> u8 {
     :trace(settings, requests, options) => {
       format = read_format(options.log_format)
       only = read_network(options.only)
-      trace_requests(read_settings(settings), requests, format, only, edit misfits)
+      left_out = trace_requests(read_settings(settings), requests, format, only, edit misfits)
+      warn(report.describe_left_out(left_out))
       0
     }
     :diff(current, proposed, requests, options) => {

@@ -715,7 +715,8 @@ test "a request through a network is shown once, even if its client is unknown" 
   ])
 
   with_tool(() => {
-    expect trace_only("198.51.100.0/25", input) == CommandResult { stdout }
+    expect trace_only("198.51.100.0/25", input)
+      == CommandResult { stdout, stderr: left_out_warning(1, first: 6) }
   })
 }
 
@@ -818,7 +819,10 @@ test "--only picks out the README's requests as it shows" with scenarios {
     all = run_command("trace current requests").stdout
     lines = all.lines()
     expect trace_only("198.51.100.7", requests).stdout == printed([lines[0], lines[2], lines[3]])
-    expect trace_only("203.0.113.9", requests).stdout == printed([lines[0], lines[1]])
+    expect trace_only("203.0.113.9", requests) == CommandResult {
+      stdout: printed([lines[0], lines[1]]),
+      stderr: left_out_warning(1, first: 5),
+    }
   })
 }
 

@@ -40,6 +40,12 @@ pub fn describe_more_trusted(more_trusted: LineCount) -> Text? {
   "more hops would be trusted in {requests}; the first is line {first}"
 }
 
+pub fn describe_left_out(left_out: LineCount) -> Text? {
+  first = try left_out.first_line
+  requests = left_out.count.with_noun("request")
+  "--only left out {requests} stopped by a malformed hop; the first is line {first}"
+}
+
 pub fn describe_missing(missing: Missing) -> Text {
   var needs = List<Text>()
   if missing.peer is some(peer) {
