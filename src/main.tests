@@ -833,6 +833,20 @@ test "diff doesn't take --only" with scenarios {
   })
 }
 
+test "a repeated option is refused, even with the same value" with scenarios {
+  (command, option, first, second) = each(
+    ("trace current", "--only", each("203.0.113.9", "junk"), each("192.0.2.1", "203.0.113.9")),
+    (each("trace current", "diff current current"), "--log-format", each("main", "junk"), "main"),
+  )
+
+  arguments = "{command} {option} {first} {option}{each(" ", "=")}{second}"
+  with_tool(() => {
+    refused = run_command(arguments, input: "10.0.1.5 203.0.113.9\n")
+    expect refused.exit_code == 2 and refused.stdout == ""
+    expect refused.stderr.contains("{option} was given twice")
+  })
+}
+
 // A model of the whole command, in a world of five machines and three proxies. It calls none of the
 // program's code: it knows each network's members by heart, and follows every route from the
 // server.
