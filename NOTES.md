@@ -59,7 +59,7 @@ None.
 - A client that becomes unknown, or stops being unknown, is a difference. Two unknowns aren't, and
   `diff` counts them in its last line. A new reason for the same client is no difference.
 - `--only` takes just what the settings take as an address, so a port or brackets are refused, though a
-  hop may have them. That's so even if there are no requests. If it's given twice, the last one counts.
+  hop may have them. That's so even if there are no requests.
 - Each warning comes once, at the end of a run: after any `too few` line, and with the count of lines that
   don't fit last. A run that ends early, because it can't read or write, gives none.
 - Control characters and invalid bytes in the output are escaped or replaced.

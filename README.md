@@ -91,6 +91,7 @@ doesn't change the exit code:
 
 Both commands also exit with 2 for wrong arguments, wrong settings, a log format that they can't use, a
 file that can't be read or output that can't be written. Otherwise `trace` exits with 0, unless it crashes.
+An option that's given twice is a wrong argument, even with the same value.
 
 ## Reading an access log
 

@@ -265,7 +265,7 @@ fn conclude(tally: Tally, misfits: LineCount) -> u8 {
 }
 
 fn main() -> u8 {
-  command = cli.read<Command>("realclient") catch e { return cli.report(e) }
+  command = cli.read<Command>("realclient", reject_repeats: true) catch e { return cli.report(e) }
   run(command) catch e {
     message = match e {
       BadSettings(bad) => "{bad.file}: {bad.message}"
