@@ -545,6 +545,18 @@ test "so is one that braces the peer or puts a backslash before a variable" with
   })
 }
 
+test "so is one that has the true peer in capitals" with scenarios {
+  peer = each("$REALIP_REMOTE_ADDR", `${Realip_remote_addr}`)
+  format = "$remote_addr \"{peer}\" \"$http_x_forwarded_for\""
+  command = each("trace current", "diff current current")
+  input = printed([`10.0.1.5 "203.0.113.9" "6.6.6.6"`])
+  hazard = "a capital letter in the true peer's variable (write $realip_remote_addr)"
+  with_tool(() => {
+    expect run_command("{command} {shlex.join(["--log-format", format])}", input: input)
+      == trouble("the log format can't have {hazard}")
+  })
+}
+
 test "diff reads a log too, and counts a line that doesn't fit as unknown" with scenarios {
   input = printed([
     logged("10.0.1.5", via_cdn),
