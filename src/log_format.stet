@@ -39,12 +39,20 @@ pub fn LogFormat.parse(argument: [u8]) -> LogFormat {
   claim succeeds
     == (not has_text(written, `${realip_remote_addr}`)
       and not has_text(written, `\$`)
+      and not capitalizes_true_peer(written)
       and peer_place_in(written) is not none
       and header_place_in(written) is not none)
   claim if succeeds {
     result.pieces == pieces_of(written)
       and peer_place_in(written) == result.peer_at
       and header_place_in(written) == result.header_at
+  }
+
+  // **The true peer is never ignored.** However a format spells it, it's the peer or it's refused.
+  claim if succeeds {
+    every at in 0..written.size {
+      if true_peer_at(written, at) is not none { peer_name(written) == "$realip_remote_addr" }
+    }
   }
 
   text: [u8] = if argument == "main" { main_format } else { argument }
@@ -196,6 +204,29 @@ spec fn peer_name(format: [u8]) -> [u8] {
   }
 
   if has_realip { realip } else { "$remote_addr" }
+}
+
+// The name as it's written, if nginx would read what begins here as $realip_remote_addr.
+spec fn true_peer_at(format: [u8], at: Int) -> [u8]? {
+  is_braced = format.get(at + 1) == '{'
+  start = if is_braced { at + 2 } else { at + 1 }
+  end = start + "realip_remote_addr".size
+  if format.get(at) != '$' or end > format.size { return none }
+
+  name = format[start..end]
+  is_whole = if is_braced {
+    format.get(end) == '}'
+  } else {
+    not (format.get(end) is some(next) and (next.is_letter() or next.is_digit() or next == '_'))
+  }
+
+  if is_whole and name.equals_no_case_ascii("realip_remote_addr") { name } else { none }
+}
+
+spec fn capitalizes_true_peer(format: [u8]) -> Bool {
+  any at in 0..format.size {
+    true_peer_at(format, at) is some(name) and name != "realip_remote_addr"
+  }
 }
 
 spec fn peer_place_in(format: [u8]) -> Int? {

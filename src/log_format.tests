@@ -99,6 +99,32 @@ test "so is one with a backslash before a $, even after another backslash" {
   expect places(start + rest) fails Hazardous { hazards: [:backslash] }
 }
 
+test "so is one with any capital in $realip_remote_addr, in braces or not" (capitals: [Bool; 18]) {
+  small = "realip_remote_addr"
+  name = List
+    .filled_by(18, at => if capitals[at] { small[at].upper_ascii() } else { small[at] })
+    .utf8_lossy()
+  if name == small { return }
+
+  variable = each("${name}", "${name}:80", "\"${name}\"", "$\{{name}}", "$\{{name}}_OLD")
+  start = each("$remote_addr {header} ", "$realip_remote_addr {header} $a", "")
+  expect places(start + variable) fails Hazardous { .. }
+}
+
+test "other variables may have capitals" {
+  rest = each(
+    "$REALIP_REMOTE_ADDR" + each("_OLD", "s", "2"),
+    "$REALIP_REMOTE_ADD",
+    "$MY_REALIP_REMOTE_ADDR",
+    "REALIP_REMOTE_ADDR=$REMOTE_ADDR",
+    `${REALIP_REMOTE_ADDR_OLD}`,
+    `${REALIP_REMOTE_ADDR`,
+    `{REALIP_REMOTE_ADDR} ${`,
+  )
+
+  expect places("$remote_addr {header} {rest}") == (0, 1)
+}
+
 test "other braces and backslashes are allowed" {
   rest = each(
     `${request_time}`,
