@@ -71,9 +71,9 @@ None.
 - A variable is `$` and the longest run of ASCII letters, digits and underscores, in the case that it's
   written in. If the peer or the header has several places in the format, the first counts.
 - A format that has a place for neither is refused with both of their names.
-- A format that has `${realip_remote_addr}` or `\$` anywhere is refused for that, or for both, before its
-  places are looked for. `\\$` is refused too. Any other name in braces is allowed, but is no place for
-  the peer or the header.
+- A format that has `${realip_remote_addr}`, that variable with a capital or `\$` anywhere is refused for
+  each that it has, before its places are looked for. Any other name in braces or with capitals is allowed,
+  but is no place for the peer or the header. A brace that isn't closed just after the name makes no variable.
 - Blanks aren't trimmed from a line, so a stray one after `main`'s last quote keeps it from fitting.
 - A quoted peer is its whole piece, so a blank in it makes it malformed. A peer that begins the format is
   all that's before the line's first space, or the whole line if it has none, even if that's past a quote.

@@ -117,10 +117,11 @@ one for the peer, or it's refused.
 - **The peer** is `$realip_remote_addr` if the format has that anywhere, and otherwise `$remote_addr`. It
   stands alone between two quotes, or begins the format with a space after it.
 
-A format is also refused if it has either of these anywhere. Other variables in braces, such as
+A format is also refused if it has any of these anywhere. Other variables in braces, such as
 `${request_time}`, are allowed.
 
 - `${realip_remote_addr}`. Leave out the braces.
+- That variable with any capital letter, in braces or not. Write `$realip_remote_addr`.
 - `\$`, even after another backslash, since a backslash just before a variable can undo an escape.
 
 The format and each line are cut into pieces at their double quotes, apart from escaped ones. A line fits if

@@ -21,12 +21,13 @@ pub type LogFormat { pieces: List<List<u8>>, peer_at: Size, header_at: Size }
 // The variables that a format has no place for.
 pub data Missing { peer: Text?, header: Text? }
 
-// Text that a format can't have anywhere.
-pub table Hazard | text: Str               | advice: Str {
-  // It isn't read as a variable, so a rewritten $remote_addr would be taken for the peer.
-  braced_peer    | `${realip_remote_addr}` | "leave out the braces"
+// What a format can't have anywhere.
+pub table Hazard | description: Str                               | advice: Str {
+  // Neither is read as that variable, so a rewritten $remote_addr would be taken for the peer.
+  braced_peer    | `"${realip_remote_addr}"`                      | "leave out the braces"
+  capital_peer   | "a capital letter in the true peer's variable" | "write $realip_remote_addr"
   // The backslash would pair with the first byte that a visitor sent.
-  backslash      | `\$`                    | "a backslash before a variable can undo an escape"
+  backslash      | `"\$"`                                         | "a backslash before a variable can undo an escape"
 }
 
 pub data Hazardous { hazards: List<Hazard> }
@@ -56,7 +57,7 @@ pub fn LogFormat.parse(argument: [u8]) -> LogFormat {
   }
 
   text: [u8] = if argument == "main" { main_format } else { argument }
-  hazards = Hazard.all.filter(hazard => text.contains(hazard.text))
+  hazards = Hazard.all.filter(hazard => hazard.is_in(text))
   if not hazards.is_empty() { fail Hazardous { hazards } }
 
   pieces = cut(text)
@@ -109,6 +110,34 @@ pub fn LogFormat.fields(self, line: [u8]) -> Fields? {
   }
 
   Fields { peer, header }
+}
+
+fn Hazard.is_in(self, format: [u8]) -> Bool {
+  match self {
+    :braced_peer => format.contains(`${realip_remote_addr}`)
+    :capital_peer => has_capital_peer(format)
+    :backslash => format.contains(`\$`)
+  }
+}
+
+fn has_capital_peer(format: [u8]) -> Bool {
+  claim result == capitalizes_true_peer(format)
+
+  wanted = "realip_remote_addr"
+  for at, byte in format {
+    if byte == '$' and variable_name(format[at + 1..]) is some(name) {
+      if name.equals_no_case_ascii(wanted) and name != wanted { return true }
+    }
+  }
+
+  false
+}
+
+// Reads the name that follows a $, in braces or not. Returns none if its brace isn't closed.
+fn variable_name(text: [u8]) -> [u8]? {
+  if text.first() != '{' { return text[..text.skip(0, name_bytes)] }
+  end = text.skip(1, name_bytes)
+  if text.get(end) == '}' { text[1..end] } else { none }
 }
 
 // nginx's realip module rewrites $remote_addr from a header, and keeps the true peer in the other.

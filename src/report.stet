@@ -57,7 +57,7 @@ pub fn describe_missing(missing: Missing) -> Text {
 }
 
 pub fn describe_hazards(hazards: [Hazard]) -> Text {
-  reasons = hazards.map(hazard => "\"{hazard.text}\" ({hazard.advice})")
+  reasons = hazards.map(hazard => "{hazard.description} ({hazard.advice})")
   "the log format can't have {reasons.join(" or ")}"
 }
 
