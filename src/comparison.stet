@@ -56,6 +56,17 @@ pub fn Tally.compare(
 
   claim if request is :misfit { @unknown == old @unknown + 1 }
 
+  spec trusts_more = request.verdict(proposed).route.size > request.verdict(current).route.size
+  claim @more_trusted.count
+    == old @more_trusted.count + (if result is none and trusts_more { 1 } else { 0 })
+
+  // **No silent way in.** If the walk used to stop, and would now go on to whatever else the sender
+  // wrote, the request is shown or counted.
+  claim if request.verdict(current).stop is not :end_of_chain
+      and request.verdict(proposed).stop is :end_of_chain {
+    result is not none or @more_trusted.count > old @more_trusted.count
+  }
+
   before = request.verdict(current)
   after = request.verdict(proposed)
   @requests += 1

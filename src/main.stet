@@ -82,6 +82,8 @@ fn for_each_request(
   edit misfits: LineCount,
   handle: fn(Int, Request) fails io.Error,
 ) {
+  claim if succeeds { misfits.count == old misfits.count + misfits_read() }
+
   var line_number = 0
   io.reader_or_stdin(file?.path()).each_line(line => {
     line_number += 1
@@ -113,6 +115,19 @@ fn trace_requests(
   claim if succeeds {
     report.describe.calls.size == walk.read_request.calls.count(
       call => call.result is some(some(request)) and is_wanted(request.verdict(settings), only)
+    )
+  }
+
+  // **Never taken for absent.** A request with an unknown client that isn't shown is counted once:
+  // as a line that doesn't fit, or else as left out.
+  claim if succeeds { misfits.count == old misfits.count + misfits_read() }
+
+  claim if succeeds {
+    result.count == walk.read_request.calls.count(
+      call => call.result is some(some(request))
+        and request is not :misfit
+        and request.verdict(settings).client() is none
+        and not is_wanted(request.verdict(settings), only)
     )
   }
 
@@ -172,9 +187,6 @@ fn compare_requests(
     some_client_was_known()
   }
 
-  claim if succeeds { misfits.count >= old misfits.count }
-  claim if succeeds { (misfits.count == old misfits.count) == every_line_fit() }
-
   var tally = Tally.new()
   io.with_stdout(add => {
     both = [copy current, copy proposed]
@@ -202,15 +214,15 @@ spec fn some_client_was_known() -> Bool {
   }
 }
 
-spec fn every_line_fit() -> Bool {
-  every walk.read_request returned request { request is not some(:misfit) }
+spec fn misfits_read() -> Int {
+  walk.read_request.calls.count(call => call.result is some(some(:misfit)))
 }
 
 fn run(command: Command) -> u8 {
   claim if succeeds {
     every compare_requests returned tally {
       is_mostly_known = 2 * (tally.requests - tally.unknown) > tally.requests
-      is_understood = is_mostly_known and every_line_fit()
+      is_understood = is_mostly_known and misfits_read() == 0
       result == (if tally.changed > 0 { 1 } else if is_understood { 0 } else { 2 })
     }
   }
@@ -218,7 +230,7 @@ fn run(command: Command) -> u8 {
   // **No false all-clear.** However the counts are weighed, 0 means that every line was read, that
   // a real client was compared, and that none changed.
   claim if succeeds and command is :diff(..) and result == 0 {
-    every_line_fit() and some_client_was_known() and no_client_changed()
+    misfits_read() == 0 and some_client_was_known() and no_client_changed()
   }
 
   var misfits = LineCount.new()

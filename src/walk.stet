@@ -40,6 +40,9 @@ pub fn Verdict.came_by(self, wanted: Network) -> Bool {
 
 pub fn Request.verdict(self, settings: Settings) -> Verdict {
   claim if self is :hops(hops) { result == walk(settings, hops) }
+  claim if self is :hops(hops) and hops.size > 0 {
+    (result.client() is none) == (result.stop is :malformed(_))
+  }
 
   // **Never guessed at.** A line that doesn't fit has no client, and nothing in it is trusted.
   claim if self is :misfit { result.client() is none and result.route.size == 0 }
