@@ -29,6 +29,25 @@ test "$code" = 1
 tail -n 1 out | grep -q '^128,000 of 258,000 requests .*; 2,000 would still have an unknown client$'
 test "$(cat err)" = "$warning"
 
+# These settings trust every visitor and change no client, so the lines that don't fit give 2.
+sed 's|10.0.0.0/8|0.0.0.0/0|' mesh.json > wide.json
+code=0
+"$PROGRAM" diff --log-format main mesh.json wide.json many > out 2>&1 || code=$?
+test "$code" = 2
+diff - out <<END
+0 of 258,000 requests would be attributed differently; 2,000 would still have an unknown client
+realclient: more hops would be trusted in 256,000 unchanged requests; the first is line 1
+$warning
+END
+
+sed '1001,$s/^/a.log:/' many > prefixed
+"$PROGRAM" trace --log-format main --only 203.0.113.9 mesh.json prefixed > out 2> err
+test "$(wc -l < out)" -eq 1000
+diff - err <<END
+realclient: --only left out 255,000 requests stopped by a malformed hop; the first is line 1001
+$warning
+END
+
 huge() { head -c 20000000 /dev/zero | tr '\0' "$1"; }
 
 # The user agent and the start of the header are each 20 MB of one byte.
