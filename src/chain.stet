@@ -185,8 +185,6 @@ pub proof fn forgery_moves_no_logged_entry(fields: Fields, forged: [u8], appende
   claim if fields.header == forged + [','] + appended {
     ([fields.peer] + header_entries(appended)).is_prefix_of(fields.entries())
   }
-
-  reversed_join(forged.parts(','), appended.parts(','))
 }
 
 // Anything that a log may have in the peer's field, including nothing.
