@@ -48,10 +48,10 @@ An address beyond that isn't matched, since anyone could have written it. So lin
 
 A malformed hop matches nothing. If no request matches, there's no output, and the exit code is 0. An address
 that the settings would refuse is refused with 2. With `--log-format`, a line that doesn't fit isn't shown,
-but the warning still counts it.
+but its own warning still counts it.
 
 A request that a malformed hop stopped could be anyone's. So if any of those are left out, the run ends by
-counting them on standard error, as the one above does with this line:
+counting them on standard error. The run for 203.0.113.9 above ends with:
 
     realclient: --only left out 1 request stopped by a malformed hop; the first is line 5
 
@@ -157,6 +157,16 @@ one machine, or a network such as `10.0.1.0/24` or `fe80::%eth0/64`.
 
 NOTES.md has the finer rules.
 
+## Limits
+
+- A line that's cut short, run into the next, or prefixed with a line number can get the wrong client.
+  After `grep -n`, the peer `2001:db8::7` may be read as `12:2001:db8::7`.
+- A visitor inside a proxy's network can name any client.
+- IPv6 with a port and no brackets, such as `2001:db8::7:4711`, can be read as another machine.
+- In a log, an escaped tab isn't a blank, so an entry that has one is malformed.
+- `--only` matches an address with a zone only if it names that zone. So `fe80::/10` leaves out
+  `fe80::1%eth0`, and `fe80::%eth0/10` shows it.
+
 ## What's proved
 
 The proofs go from one line of input to its verdict: the client, the reason and the trusted route. Reading
@@ -174,8 +184,10 @@ proofs take its answer as given, whatever that is.
   the same value.
 
 **Reading a log**
-- A format is refused exactly when it has `${realip_remote_addr}` or `\$`, or its peer or its header has
-  no place. The first place counts.
+- A format is refused exactly when it has `${realip_remote_addr}`, that variable with a capital letter or
+  `\$`, or its peer or its header has no place. The first place counts.
+- However a format spells `$realip_remote_addr`, in any case and in braces or not, either that variable is
+  the peer or the format is refused.
 - A line is skipped exactly when it's blank. Any other is a request, whether or not it fits.
 - In a line that fits, the peer and the header are taken from their places in the format, and are then read
   like any other request's. A header of `-` is none.
@@ -208,15 +220,20 @@ proofs take its answer as given, whatever that is.
   address is in no proxy's network, and each proxy on the way added its sender to the header.
 - `trace` picks only matching requests to show, each with its own line's verdict. If it finishes, it has picked
   as many as matched. Without the option, every request matches.
+- If it finishes, it has counted the lines that don't fit, and apart from them, just the requests with an
+  unknown client that it didn't pick.
 
 **Comparing**
 - A comparison picks out and counts a request exactly when its client differs.
 - It counts a request as unknown exactly when it has no client under either settings. That includes
   every request whose peer is malformed.
+- It counts a request as having more trusted hops exactly when it has, and keeps its client. So if the old
+  settings stop a walk and the new ones trust its whole chain, it's picked out or counted.
 - A `diff` that finishes has made one comparison for each request that it read. It exits with 1 if it
-  counted a change, with 0 if it counted none and fewer than half of the requests as unknown, and
-  otherwise with 2.
-- So it never exits with 0 if a client changed in any comparison, or if none of them had a client.
+  counted a change, with 0 if it counted none, fewer than half of the requests were unknown and every
+  line fit, and otherwise with 2.
+- So it never exits with 0 if a client changed in any comparison, if none of them had a client, or if it
+  read a line that didn't fit.
 
 ## What's only tested
 
@@ -233,7 +250,9 @@ proofs take its answer as given, whatever that is.
 - That `--only`'s network is handed to `trace`, and that a bad one is refused before any request is read.
 - Wording and printing the verdicts, the counts and the `too few` line, and that `trace` prints each
   request's line just once, in order.
-- Counting the lines that don't fit, for the warning.
+- That each count reaches its warning, with the right first line, once and in order, and so that nothing
+  beyond the first untrusted hop changes a warning.
+- That a repeated option is refused.
 - Speed, and that nothing panics or runs out of memory. The proofs are about the calls that finish.
 
 Generated tests compare all that both commands print, with and without `--only`, with a separate model,
