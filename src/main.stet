@@ -227,8 +227,8 @@ fn run(command: Command) -> u8 {
     }
   }
 
-  // **No false all-clear.** However the counts are weighed, 0 means that every line was read, that
-  // a real client was compared, and that none changed.
+  // **No false all-clear.** However the counts are weighed, 0 means that every line fit, that a
+  // real client was compared, and that none changed.
   claim if succeeds and command is :diff(..) and result == 0 {
     misfits_read() == 0 and some_client_was_known() and no_client_changed()
   }
