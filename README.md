@@ -163,7 +163,7 @@ NOTES.md has the finer rules.
   After `grep -n`, the peer `2001:db8::7` may be read as `12:2001:db8::7`.
 - A visitor inside a proxy's network can name any client.
 - IPv6 with a port and no brackets, such as `2001:db8::7:4711`, can be read as another machine.
-- In a log, an escaped tab isn't a blank, so an entry that has one is malformed.
+- A log's escapes aren't undone, so an entry that has one is malformed, even if it's only an escaped tab.
 - `--only` matches an address with a zone only if it names that zone. So `fe80::/10` leaves out
   `fe80::1%eth0`, and `fe80::%eth0/10` shows it.
 
