@@ -859,6 +859,152 @@ test "a repeated option is refused, even with the same value" with scenarios {
   })
 }
 
+test "an address under several proxies is shown with each name that fits its place" with scenarios {
+  settings = `
+    {"proxies": {
+      "outer": {"addresses": ["10.0.0.0/8"], "forwards_to": ["inner"]},
+      "inner": {"addresses": ["10.0.0.0/8"], "forwards_to": ["server"]},
+      "admin": {"addresses": ["10.0.0.1"], "forwards_to": ["server"]}
+    }}
+    `
+
+  input = printed([
+    "10.0.0.1 203.0.113.9",
+    "10.0.0.1 203.0.113.9, 10.0.0.2",
+    "10.0.0.4 203.0.113.9, 10.0.0.3, 10.0.0.2",
+  ])
+
+  stdout = printed([
+    "line 1: 203.0.113.9 (not a proxy); trusted: inner|admin 10.0.0.1",
+    "line 2: 203.0.113.9 (not a proxy); trusted: outer 10.0.0.2 > inner|admin 10.0.0.1",
+    "line 3: 10.0.0.3 (may not forward to outer); trusted: outer 10.0.0.2 > inner 10.0.0.4",
+  ])
+
+  with_tool(() => {
+    write_file("shared", settings)
+    expect run_command("trace shared", input: input) == CommandResult { stdout }
+  })
+}
+
+test "a proxy may forward to itself only if its settings say so" with scenarios {
+  settings = `
+    {"proxies": {
+      "mesh": {"addresses": ["10.0.0.0/24"], "forwards_to": ["mesh", "server"]},
+      "balancer": {"addresses": ["10.0.1.0/24"], "forwards_to": ["server"]}
+    }}
+    `
+
+  input = printed(["10.0.0.1 203.0.113.9, 10.0.0.1, 10.0.0.2", "10.0.1.5 203.0.113.9, 10.0.1.5"])
+  stdout = printed([
+    "line 1: 203.0.113.9 (not a proxy); trusted: mesh 10.0.0.1 > mesh 10.0.0.2 > mesh 10.0.0.1",
+    "line 2: 10.0.1.5 (may not forward to balancer); trusted: balancer 10.0.1.5",
+  ])
+
+  with_tool(() => {
+    write_file("loops", settings)
+    expect run_command("trace loops", input: input) == CommandResult { stdout }
+  })
+}
+
+test "a proxy's network holds only addresses of its own family and zone" with scenarios {
+  settings = `
+    {"proxies": {
+      "four": {"addresses": ["::ffff:10.0.0.0/104"], "forwards_to": ["server"]},
+      "six": {"addresses": ["::/0"], "forwards_to": ["server"]},
+      "link": {"addresses": ["fe80::%eth0/64"], "forwards_to": ["server"]}
+    }}
+    `
+
+  input = printed([
+    "10.255.255.255 203.0.113.9",
+    "::ffff:11.0.0.0 203.0.113.9",
+    "64:ff9b::10.0.0.1 203.0.113.9",
+    "[fe80::1%eth0]:443 203.0.113.9",
+    "fe80::1%ETH0 203.0.113.9",
+  ])
+
+  stdout = printed([
+    "line 1: 203.0.113.9 (not a proxy); trusted: four 10.255.255.255",
+    "line 2: 11.0.0.0 (not a proxy); trusted: none",
+    "line 3: 203.0.113.9 (not a proxy); trusted: six 64:ff9b::a00:1",
+    "line 4: 203.0.113.9 (not a proxy); trusted: link fe80::1%eth0",
+    "line 5: fe80::1%ETH0 (not a proxy); trusted: none",
+  ])
+
+  with_tool(() => {
+    write_file("families", settings)
+    expect run_command("trace families", input: input) == CommandResult { stdout }
+  })
+}
+
+test "settings that forward to a misspelled proxy are refused, with its name" with scenarios {
+  with_tool(() => {
+    write_file("bad", current.replace(`["balancer"]`, `["balancr"]`))
+    expect run_command("trace bad", input: "10.0.1.5 203.0.113.9\n")
+      == trouble(`bad: cdn forwards to "balancr", which isn't a proxy or "server"`)
+  })
+}
+
+test "an empty peer or an empty entry is a malformed hop, and the run goes on" with scenarios {
+  input = printed([
+    "10.0.1.5 203.0.113.9\r",
+    "\r",
+    " 10.0.1.5 203.0.113.9",
+    "10.0.1.5 203.0.113.9,,198.51.100.7",
+    "10.0.1.5 203.0.113.9,",
+  ]) + "10.0.1.5"
+
+  stdout = printed([
+    "line 1: 203.0.113.9 (not a proxy); trusted: balancer 10.0.1.5",
+    `line 3: unknown (malformed hop ""); trusted: none`,
+    `line 4: unknown (malformed hop ""); trusted: cdn 198.51.100.7 > balancer 10.0.1.5`,
+    `line 5: unknown (malformed hop ""); trusted: balancer 10.0.1.5`,
+    "line 6: 10.0.1.5 (end of chain); trusted: balancer 10.0.1.5",
+  ])
+
+  with_tool(() => {
+    expect run_command("trace current", input: input) == CommandResult { stdout }
+  })
+}
+
+test "a CR alone doesn't end a line, and is shown escaped, as ESC is" with scenarios {
+  input = printed(["10.0.1.5 \x1b[2J", "10.0.1.5 203.0.113.9\r192.0.2.4"])
+  stdout = printed([
+    `line 1: unknown (malformed hop "\u001b[2J"); trusted: balancer 10.0.1.5`,
+    `line 2: unknown (malformed hop "203.0.113.9\r192.0.2.4"); trusted: balancer 10.0.1.5`,
+  ])
+
+  with_tool(() => {
+    expect run_command("trace current", input: input) == CommandResult { stdout }
+  })
+}
+
+test "a client that stops being unknown is a difference, but two unknowns aren't" with scenarios {
+  input = printed(["198.51.100.7 junk", "10.0.1.5 junk, 198.51.100.200", "10.0.1.5 junk"])
+  stdout = printed([
+    "line 1: 198.51.100.7 -> unknown",
+    "  old: 198.51.100.7 (may not forward to server); trusted: none",
+    `  new: unknown (malformed hop "junk"); trusted: cdn 198.51.100.7`,
+    "line 2: unknown -> 198.51.100.200",
+    `  old: unknown (malformed hop "junk"); trusted: cdn 198.51.100.200 > balancer 10.0.1.5`,
+    "  new: 198.51.100.200 (not a proxy); trusted: balancer 10.0.1.5",
+    "2 of 3 requests would be attributed differently; 1 would still have an unknown client",
+  ])
+
+  with_tool(() => {
+    expect run_command("diff current proposed", input: input)
+      == CommandResult { exit_code: 1, stdout }
+  })
+}
+
+test "if a format has the peer or the header twice, the first is read" with scenarios {
+  format =
+    `$remote_addr ${request_time}s "$remote_addr" "$http_x_forwarded_for" "$http_x_forwarded_for"`
+  input = printed([`10.0.1.5 0.003s "192.0.2.4" "203.0.113.9" "6.6.6.6"`])
+  stdout = "line 1: 203.0.113.9 (not a proxy); trusted: balancer 10.0.1.5\n"
+  with_tool(() => { expect trace_log(format, input) == CommandResult { stdout } })
+}
+
 // A model of the whole command, in a world of five machines and three proxies. It calls none of the
 // program's code: it knows each network's members by heart, and follows every route from the
 // server.
