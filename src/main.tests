@@ -1,14 +1,10 @@
 // These tests run the real main on a simulated machine.
 import shlex
 import server/scenarios { CommandResult, run_command, start_command, write_file }
-
-const current: [u8] = embed "../examples/current.json"
-const proposed: [u8] = embed "../examples/proposed.json"
-const requests: [u8] = embed "../examples/requests.txt"
-const access_log: [u8] = embed "../examples/access.log"
-
-const mesh: [u8] =
-  `{"proxies": {"mesh": {"addresses": ["10.0.0.0/8"], "forwards_to": ["mesh", "server"]}}}`
+import ./tests/helpers {
+  access_log, believed, current, from_balancer, logged, mesh, misfit, printed, proposed, requests,
+  too_few_known, trouble, via_cdn, warning, with_cdn,
+}
 
 fn with_tool(scene: fn()) {
   scenarios.run(
@@ -17,21 +13,6 @@ fn with_tool(scene: fn()) {
     files: [("current", current), ("proposed", proposed), ("mesh", mesh), ("requests", requests)],
     scene,
   )
-}
-
-fn printed(lines: [Str]) -> Text { lines.map(line => "{line}\n").join("") }
-
-fn trouble(message: Str) -> CommandResult {
-  CommandResult { exit_code: 2, stderr: "realclient: {message}\n" }
-}
-
-fn too_few_known(stdout: Str) -> CommandResult {
-  CommandResult { ..trouble("too few requests with a known client to compare"), stdout }
-}
-
-fn trust_warning(count: Int, first: Int) -> Text {
-  counted: Text = if count == 1 { "1 unchanged request" } else { "{count} unchanged requests" }
-  "realclient: more hops would be trusted in {counted}; the first is line {first}\n"
 }
 
 test "trace gives each request's client, reason and route" with scenarios {
@@ -71,7 +52,7 @@ test "a new reason for the same client isn't a difference" with scenarios {
   stdout = "0 of 2 requests would be attributed differently\n"
   with_tool(() => {
     expect run_command("diff current proposed", input: "198.51.100.7\n198.51.100.200")
-      == CommandResult { stdout, stderr: trust_warning(1, first: 1) }
+      == CommandResult { stdout, stderr: warning(:more_trusted, 1, first: 1) }
   })
 }
 
@@ -373,23 +354,8 @@ test "a reader that goes away ends the tool with 141" with scenarios {
   })
 }
 
-// A line in the format `main`.
-fn logged(peer: Str, header: Str, agent: Str = "curl/8.5.0") -> Text {
-  "{peer} - - [06/Jan/2027:10:00:00 +0000] \"GET / HTTP/1.1\" 200 5 \"-\" \"{agent}\" \"{header}\""
-}
-
 fn trace_log(format: Str, input: [u8]) -> CommandResult {
   run_command(shlex.join(["trace", "--log-format", format, "current"]), input: input)
-}
-
-const via_cdn = "203.0.113.9, 198.51.100.7"
-const believed = "203.0.113.9 (not a proxy); trusted: cdn 198.51.100.7 > balancer 10.0.1.5"
-const from_balancer = "10.0.1.5 (end of chain); trusted: balancer 10.0.1.5"
-const misfit = "unknown (doesn't fit the log format); trusted: none"
-
-fn misfit_warning(count: Int, first: Int) -> Text {
-  lines: Text = if count == 1 { "1 line doesn't" } else { "{count} lines don't" }
-  "realclient: {lines} fit the log format; the first is line {first}\n"
 }
 
 test "an access log is read as it is" with scenarios {
@@ -426,7 +392,7 @@ test "the README's log is read as it shows" with scenarios {
   stdout = printed(["line 1: {believed}", "line 2: {from_balancer}", "line 3: {misfit}"])
   with_tool(() => {
     expect trace_log("main", access_log)
-      == CommandResult { stdout, stderr: misfit_warning(1, first: 3) }
+      == CommandResult { stdout, stderr: warning(:misfits, 1, first: 3) }
   })
 }
 
@@ -486,7 +452,7 @@ test "a format may write JSON" with scenarios {
     `line 5: unknown (malformed hop ""); trusted: none`,
   ])
 
-  stderr = misfit_warning(1, first: 3)
+  stderr = warning(:misfits, 1, first: 3)
   with_tool(() => {
     expect trace_log(format, input) == CommandResult { stdout, stderr }
   })
@@ -574,7 +540,7 @@ test "diff reads a log too, and counts a line that doesn't fit as unknown" with 
 
   with_tool(() => {
     expect run_command("diff --log-format main current proposed", input: input)
-      == CommandResult { exit_code: 1, stdout, stderr: misfit_warning(1, first: 3) }
+      == CommandResult { exit_code: 1, stdout, stderr: warning(:misfits, 1, first: 3) }
   })
 }
 
@@ -586,7 +552,7 @@ test "direct visitors don't give an all-clear to a log in another format" with s
   ])
 
   stdout = "0 of 3 requests would be attributed differently; 2 would still have an unknown client\n"
-  stderr = too_few_known(stdout).stderr + misfit_warning(2, first: 1)
+  stderr = too_few_known(stdout).stderr + warning(:misfits, 2, first: 1)
   with_tool(() => {
     expect run_command("diff --log-format main current proposed", input: input)
       == CommandResult { exit_code: 2, stdout, stderr }
@@ -599,12 +565,9 @@ test "the warning numbers a line that doesn't fit as the output would" with scen
   stdout = "0 of 3 requests would be attributed differently; 1 would still have an unknown client\n"
   with_tool(() => {
     expect run_command("diff --log-format main current proposed", input: input)
-      == CommandResult { exit_code: 2, stdout, stderr: misfit_warning(1, first: 1003) }
+      == CommandResult { exit_code: 2, stdout, stderr: warning(:misfits, 1, first: 1003) }
   })
 }
-
-// The README's settings, with another network for the CDN.
-fn with_cdn(network: Str) -> List<u8> { current.replace("198.51.100.0/24", network) }
 
 test "a line that doesn't fit may hide a change, so there's no all-clear" with scenarios {
   input = printed([
@@ -617,7 +580,7 @@ test "a line that doesn't fit may hide a change, so there's no all-clear" with s
   with_tool(() => {
     write_file("narrow", with_cdn("198.51.100.0/25"))
     expect run_command("diff --log-format main current narrow", input: input)
-      == CommandResult { exit_code: 2, stdout, stderr: misfit_warning(1, first: 3) }
+      == CommandResult { exit_code: 2, stdout, stderr: warning(:misfits, 1, first: 3) }
   })
 }
 
@@ -651,14 +614,16 @@ test "that warning leaves out a request whose client would change" with scenario
   with_tool(() => {
     write_file("wide", with_cdn("0.0.0.0/0"))
     expect run_command("diff current wide", input: input)
-      == CommandResult { exit_code: 1, stdout, stderr: trust_warning(2, first: 3) }
+      == CommandResult { exit_code: 1, stdout, stderr: warning(:more_trusted, 2, first: 3) }
   })
 }
 
 test "it comes after too few, and before the lines that don't fit" with scenarios {
   input = printed(["junk", logged("10.0.1.5", "203.0.113.9")])
   stdout = "0 of 2 requests would be attributed differently; 1 would still have an unknown client\n"
-  stderr = too_few_known(stdout).stderr + trust_warning(1, first: 2) + misfit_warning(1, first: 1)
+  stderr = too_few_known(stdout).stderr
+    + warning(:more_trusted, 1, first: 2)
+    + warning(:misfits, 1, first: 1)
   with_tool(() => {
     write_file("wide", with_cdn("0.0.0.0/0"))
     expect run_command("diff --log-format main current wide", input: input)
@@ -673,17 +638,12 @@ test "no bytes beyond where both walks stop change it" (pieces: List<Forgery>) w
   with_tool(() => {
     write_file("wide", with_cdn("0.0.0.0/0"))
     expect run_command("diff current wide", input: input)
-      == CommandResult { stdout, stderr: trust_warning(1, first: 2) }
+      == CommandResult { stdout, stderr: warning(:more_trusted, 1, first: 2) }
   })
 }
 
 fn trace_only(address: Str, input: [u8]) -> CommandResult {
   run_command(shlex.join(["trace", "--only", address, "current"]), input: input)
-}
-
-fn left_out_warning(count: Int, first: Int) -> Text {
-  counted: Text = if count == 1 { "1 request" } else { "{count} requests" }
-  "realclient: --only left out {counted} stopped by a malformed hop; the first is line {first}\n"
 }
 
 test "--only shows an address's requests, however it's spelled, and no others" with scenarios {
@@ -728,7 +688,7 @@ test "a request through a network is shown once, even if its client is unknown" 
 
   with_tool(() => {
     expect trace_only("198.51.100.0/25", input)
-      == CommandResult { stdout, stderr: left_out_warning(1, first: 6) }
+      == CommandResult { stdout, stderr: warning(:left_out, 1, first: 6) }
   })
 }
 
@@ -748,7 +708,7 @@ test "naming an address beyond the first untrusted hop doesn't make a request it
     "10.0.1.5 203.0.113.9, 10.0.1.6",
   ])
 
-  stderr = left_out_warning(2, first: 2)
+  stderr = warning(:left_out, 2, first: 2)
   with_tool(() => {
     expect trace_only("203.0.113.9", input) == CommandResult { stderr }
   })
@@ -769,7 +729,7 @@ test "--only hides a line that doesn't fit, but the warning counts it" with scen
 
   with_tool(() => {
     expect run_command("trace --log-format main --only ::ffff:10.0.1.5 current", input: input)
-      == CommandResult { stdout, stderr: misfit_warning(1, first: 2) }
+      == CommandResult { stdout, stderr: warning(:misfits, 1, first: 2) }
   })
 }
 
@@ -790,7 +750,7 @@ test "--only warns of a log's lines that have gained a prefix" with scenarios {
 test "and of a log that's read without --log-format" with scenarios {
   with_tool(() => {
     expect trace_only("203.0.113.9", logged("10.0.1.5", via_cdn))
-      == CommandResult { stderr: left_out_warning(1, first: 1) }
+      == CommandResult { stderr: warning(:left_out, 1, first: 1) }
   })
 }
 
@@ -808,7 +768,7 @@ test "but not of a request that it shows, or whose walk stopped sooner" with sce
 
   with_tool(() => {
     expect trace_only("198.51.100.7", input)
-      == CommandResult { stdout, stderr: left_out_warning(1, first: 3) }
+      == CommandResult { stdout, stderr: warning(:left_out, 1, first: 3) }
   })
 }
 
@@ -833,7 +793,7 @@ test "--only picks out the README's requests as it shows" with scenarios {
     expect trace_only("198.51.100.7", requests).stdout == printed([lines[0], lines[2], lines[3]])
     expect trace_only("203.0.113.9", requests) == CommandResult {
       stdout: printed([lines[0], lines[1]]),
-      stderr: left_out_warning(1, first: 5),
+      stderr: warning(:left_out, 1, first: 5),
     }
   })
 }
@@ -1174,25 +1134,26 @@ fn expect_input_as_modeled(
     too_few_known(stdout)
   }
 
-  warning: Text = match samples.find_where(sample => sample is none) {
-    some(index) => misfit_warning(samples.count(sample => sample is none), first: index + 1)
+  misfits: Text = match samples.find_where(sample => sample is none) {
+    some(index) => warning(:misfits, samples.count(sample => sample is none), first: index + 1)
     none => ""
   }
 
-  trust = more_trusted.first().map(first => trust_warning(more_trusted.size, first)) else ""
+  trust =
+    more_trusted.first().map(first => warning(:more_trusted, more_trusted.size, first)) else ""
   with_tool(() => {
     write_file("before", before.settings())
     write_file("after", after.settings())
     expect run_command("trace {options} before", input: input)
-      == CommandResult { stdout: traced, stderr: warning }
+      == CommandResult { stdout: traced, stderr: misfits }
     expect run_command("diff {options} before after", input: input)
-      == CommandResult { ..expected, stderr: expected.stderr + trust + warning }
+      == CommandResult { ..expected, stderr: expected.stderr + trust + misfits }
 
     for range in Range.all {
       (shown, left_out) = before.traced_within(range, samples)
       for address in [range.plain, range.wrapped] {
         expect run_command("trace {options} --only {address} before", input: input)
-          == CommandResult { stdout: shown, stderr: left_out + warning }
+          == CommandResult { stdout: shown, stderr: left_out + misfits }
       }
     }
   })
@@ -1211,7 +1172,7 @@ fn World.traced_within(self, range: Range, samples: [Sample?]) -> (Text, Text) {
     }
   }
 
-  (traced, left_out.first().map(first => left_out_warning(left_out.size, first)) else "")
+  (traced, left_out.first().map(first => warning(:left_out, left_out.size, first)) else "")
 }
 
 test "both commands agree with the model" (before: World, after: World, samples: List<Sample>)
@@ -1419,8 +1380,8 @@ test "no bytes beyond the first untrusted hop change the output for a log" (
   // Four of the seven have a client, so one fewer would turn the 0 into a 2.
   with_tool(() => {
     for (command, exit_code, stderr) in [
-      ("trace --only 10.0.0.0/8 current", 0, left_out_warning(1, first: 7)),
-      ("trace --only 10.0.0.1 current", 0, left_out_warning(3, first: 3)),
+      ("trace --only 10.0.0.0/8 current", 0, warning(:left_out, 1, first: 7)),
+      ("trace --only 10.0.0.1 current", 0, warning(:left_out, 3, first: 3)),
       ("trace current", 0, ""),
       ("diff current current", 0, ""),
       ("diff current proposed", 1, ""),
