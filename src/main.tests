@@ -1,12 +1,14 @@
 // These tests run the real main on a simulated machine.
 import shlex
 import server/scenarios { CommandResult, run_command, start_command, write_file }
+import ./tests/forgery { Forgery, forged_bytes }
 import ./tests/helpers {
   access_log, believed, current, from_balancer, logged, mesh, misfit, printed, proposed, requests,
   too_few_known, trouble, via_cdn, warning, with_cdn,
 }
+import ./tests/log_writer { Layout, escaped }
 
-fn with_tool(scene: fn()) {
+pub fn with_tool(scene: fn()) {
   scenarios.run(
     main,
     autostart: false,
@@ -234,101 +236,6 @@ test "a malformed hop can't reach the terminal as it is" with scenarios {
     hop = `"\u001b[2J\r\"` + "\u{fffd}".repeat(3) + `"`
     expect run_command("trace current", input: input).stdout
       == "line 1: unknown (malformed hop {hop}); trusted: balancer 10.0.1.5\n"
-  })
-}
-
-// Arbitrary bytes seldom spell an address, so a forgery may hold real ones too.
-type Forgery = bytes(List<u8>) | comma | cdn | balancer | mesh | stranger
-
-fn forged_header(pieces: [Forgery]) -> List<u8> {
-  pieces.flat_map(piece => match piece {
-    // A line feed would begin another request, and HTTP doesn't allow one in a header.
-    :bytes(bytes) => bytes.filter(byte => byte != '\n')
-    :comma => concat([","])
-    :cdn => concat([",198.51.100.7"])
-    :balancer => concat([",10.0.1.5"])
-    :mesh => concat([",::ffff:10.0.0.1"])
-    :stranger => concat([",1.1.1.1"])
-  })
-}
-
-test "no bytes beyond the first untrusted hop change the output" (pieces: List<Forgery>)
-    with scenarios {
-  // Under each of the settings, the walk stops at the header's first entry or sooner.
-  headers: List<Text> = [
-    "203.0.113.9, 198.51.100.7",
-    "203.0.113.9, 198.51.100.200",
-    "203.0.113.9, 10.0.1.6",
-    "junk, 198.51.100.7",
-    "203.0.113.9" + ", 10.0.0.1".repeat(10),  // The stranger ends the first batch.
-    "203.0.113.9" + ", 10.0.0.1".repeat(11),
-    "junk" + ", 10.0.0.1".repeat(20),
-  ]
-
-  forged = forged_header(pieces)
-  var honest_input = List<u8>(), forged_input = List<u8>()
-  for header in headers {
-    honest_input.extend("10.0.1.5 {header}\n")
-    forged_input.extend(concat(["10.0.1.5 ", forged, ",{header}\n"]))
-  }
-
-  // After an untrusted peer, the whole header is forged.
-  for peer in ["203.0.113.9", "junk"] {
-    honest_input.extend("{peer}\n")
-    forged_input.extend(concat(["{peer} ", forged, "\n"]))
-  }
-
-  // So it is after an empty peer. The comma keeps the line from being blank.
-  honest_input.extend("\t,\n")
-  forged_input.extend(concat(["\t", forged, ",\n"]))
-
-  with_tool(() => {
-    for (command, exit_code) in [
-      ("trace current", 0),
-      ("trace mesh", 0),
-      ("trace --only 1.1.1.1 mesh", 0),
-      ("trace --only 198.51.100.0/24 current", 0),
-      ("diff current current", 0),
-      ("diff current proposed", 1),
-      ("diff current mesh", 1),
-      ("diff mesh current", 1),
-    ] {
-      honest = run_command(command, input: honest_input)
-      expect honest.exit_code == exit_code
-      expect run_command(command, input: forged_input) == honest
-    }
-  })
-}
-
-// One more or one fewer known request would change each of these exit codes.
-test "nor do they tip the balance between known and unknown clients" (pieces: List<Forgery>)
-    with scenarios {
-  forged = forged_header(pieces)
-  known = concat(["10.0.1.5 ", forged, ",203.0.113.9\n203.0.113.9 ", forged, "\n"])
-  unknown = concat(["10.0.1.5 ", forged, ",junk\n"])
-  unknown_peer = concat(["junk ", forged, "\n"])
-  with_tool(() => {
-    expect run_command("diff current proposed", input: known + unknown).exit_code == 0
-    expect run_command("diff current proposed", input: known + unknown + unknown_peer).exit_code
-      == 2
-  })
-}
-
-// One of the settings may believe more of a header than the other, and so read more of it.
-test "what only one of the settings believes doesn't change the other's verdict" (
-  pieces: List<Forgery>,
-) with scenarios {
-  input = concat(["10.0.1.5 ", forged_header(pieces), ",10.0.1.6"])
-  verdict = "10.0.1.6 (may not forward to balancer); trusted: balancer 10.0.1.5"
-  with_tool(() => {
-    expect run_command("trace current", input: input).stdout == "line 1: {verdict}\n"
-
-    // A verdict is only shown if the clients differ, which the second entry sees to.
-    longer = concat(["10.0.1.5 ", forged_header(pieces), ",203.0.113.9,10.0.1.6"])
-    for (command, side) in [("diff current mesh", "old"), ("diff mesh current", "new")] {
-      compared = run_command(command, input: longer)
-      expect compared.exit_code == 1 and compared.stdout.lines().has("  {side}: {verdict}")
-    }
   })
 }
 
@@ -628,17 +535,6 @@ test "it comes after too few, and before the lines that don't fit" with scenario
     write_file("wide", with_cdn("0.0.0.0/0"))
     expect run_command("diff --log-format main current wide", input: input)
       == CommandResult { exit_code: 2, stdout, stderr }
-  })
-}
-
-test "no bytes beyond where both walks stop change it" (pieces: List<Forgery>) with scenarios {
-  headers: List<Text> = [via_cdn, "203.0.113.9, 203.0.113.9", "junk, 198.51.100.7"]
-  input = headers.flat_map(header => concat(["10.0.1.5 ", forged_header(pieces), ",{header}\n"]))
-  stdout = "0 of 3 requests would be attributed differently; 1 would still have an unknown client\n"
-  with_tool(() => {
-    write_file("wide", with_cdn("0.0.0.0/0"))
-    expect run_command("diff current wide", input: input)
-      == CommandResult { stdout, stderr: warning(:more_trusted, 1, first: 2) }
   })
 }
 
@@ -1258,69 +1154,15 @@ test "wrapping the hops and the networks doesn't change a byte of the output" (
   })
 }
 
-// The same model, for logs. These tests write lines as nginx would, and never cut one.
-
-table Layout | format: Str {
-  stock      | "main"
-  json       | `{"ua":"$http_user_agent","xff":"$http_x_forwarded_for","n":$status,"ip":"$remote_addr"}`
-  realip     | `$remote_user $remote_addr "$http_x_forwarded_for" "$realip_remote_addr" $request`
-}
-
-fn Layout.option(self) -> Text { shlex.join(["--log-format", @format]) }
-
-// Puts `other` in every field that a visitor can fill, apart from the header.
-fn Layout.line(self, peer: [u8], header: [u8], other: [u8]) -> List<u8> {
-  match self {
-    :stock => concat([
-      peer,
-      " - ",
-      other,
-      ` [now] "`,
-      other,
-      `" 200 5 "`,
-      other,
-      `" "`,
-      other,
-      `" "`,
-      header,
-      `"`,
-    ])
-    :json => concat([`{"ua":"`, other, `","xff":"`, header, `","n":200,"ip":"`, peer, `"}`])
-    :realip => concat([other, ` 6.6.6.6 "`, header, `" "`, peer, `" `, other])
-  }
-}
-
-// nginx writes a quote as \x22 by default, and as \" with escape=json.
-fn escaped(sent: [u8], is_json: Bool) -> List<u8> {
-  sent.flat_map(byte => match byte {
-    '"' | '\\' if is_json => concat([`\`, [byte]])
-    '"' | '\\' | '\n' => concat([`\x`, Int(byte).hex(2)])
-    else => concat([[byte]])
-  })
-}
-
-// Arbitrary bytes seldom look like a log's own punctuation.
-type Trick = bytes(List<u8>) | quote | backslash | next_field | comment | dash | proxy
-
-fn tricky_bytes(tricks: [Trick]) -> List<u8> {
-  tricks.flat_map(trick => match trick {
-    :bytes(bytes) => bytes
-    :quote => concat([`"`])
-    :backslash => concat([`\`])
-    :next_field => concat([`" "`])
-    :comment => concat(["# "])
-    :dash => concat(["-"])
-    :proxy => concat([",10.0.0.1"])
-  })
-}
+// The same model, for logs.
 
 type Damage = unescaped_quote | cut_short | stray_blank
-data Visit { sample: Sample, other: List<Trick>, is_json: Bool, damage: Damage? }
+data Visit { sample: Sample, other: List<Forgery>, is_json: Bool, damage: Damage? }
 
 fn Visit.line(self, layout: Layout) -> List<u8> {
   entries = @sample.entries().map(sent => sent.text())
   header: Text = if entries.is_empty() and not @is_json { "-" } else { entries.join(", ") }
-  other = escaped(tricky_bytes(@other), @is_json)
+  other = escaped(forged_bytes(@other), @is_json)
   line = layout.line(@sample.peer.text(), header, other)
   match @damage {
     none => line
@@ -1357,38 +1199,4 @@ test "they agree on one damaged line, wherever it is among good ones" (
   var visits = List.filled(good_lines, good)
   visits.insert(Int(place) % (good_lines + 1), Visit { ..good, damage })
   expect_log_as_modeled(looped, looped, layout, visits)
-}
-
-test "no bytes beyond the first untrusted hop change the output for a log" (
-  layout: Layout,
-  tricks: List<Trick>,
-  is_json: Bool,
-) with scenarios {
-  forged = escaped(tricky_bytes(tricks), is_json)
-  var honest_input = List<u8>(), forged_input = List<u8>()
-  for header in [via_cdn, "203.0.113.9, 198.51.100.200", "junk", "-, 198.51.100.7"] {
-    honest_input.extend(layout.line("10.0.1.5", header, "-") + ['\n'])
-    forged_input.extend(layout.line("10.0.1.5", concat([forged, ",{header}"]), forged) + ['\n'])
-  }
-
-  // After an untrusted peer, the whole header is forged.
-  for peer in ["203.0.113.9", "198.51.100.200", "-"] {
-    honest_input.extend(layout.line(peer, "-", "-") + ['\n'])
-    forged_input.extend(layout.line(peer, forged, forged) + ['\n'])
-  }
-
-  // Four of the seven have a client, so one fewer would turn the 0 into a 2.
-  with_tool(() => {
-    for (command, exit_code, stderr) in [
-      ("trace --only 10.0.0.0/8 current", 0, warning(:left_out, 1, first: 7)),
-      ("trace --only 10.0.0.1 current", 0, warning(:left_out, 3, first: 3)),
-      ("trace current", 0, ""),
-      ("diff current current", 0, ""),
-      ("diff current proposed", 1, ""),
-    ] {
-      honest = run_command("{command} {layout.option()}", input: honest_input)
-      expect honest.exit_code == exit_code and honest.stderr == stderr
-      expect run_command("{command} {layout.option()}", input: forged_input) == honest
-    }
-  })
 }
