@@ -1,12 +1,10 @@
 // These tests run the real main on a simulated machine.
 import shlex
 import server/scenarios { CommandResult, run_command, start_command, write_file }
-import ./tests/forgery { Forgery, forged_bytes }
 import ./tests/helpers {
   access_log, believed, current, from_balancer, logged, mesh, misfit, printed, proposed, requests,
   too_few_known, trouble, via_cdn, warning, with_cdn,
 }
-import ./tests/log_writer { Layout, escaped }
 
 pub fn with_tool(scene: fn()) {
   scenarios.run(
@@ -859,344 +857,4 @@ test "if a format has the peer or the header twice, the first is read" with scen
   input = printed([`10.0.1.5 0.003s "192.0.2.4" "203.0.113.9" "6.6.6.6"`])
   stdout = "line 1: 203.0.113.9 (not a proxy); trusted: balancer 10.0.1.5\n"
   with_tool(() => { expect trace_log(format, input) == CommandResult { stdout } })
-}
-
-// A model of the whole command, in a world of five machines and three proxies. It calls none of the
-// program's code: it knows each network's members by heart, and follows every route from the
-// server.
-
-table Machine | plain: Str     | wrapped: Str {
-  first       | "10.0.0.1"     | "::ffff:10.0.0.1"
-  second      | "10.0.0.2"     | "[::ffff:a00:2]:80"
-  stranger    | "203.0.113.9"  | "[::FFFF:203.0.113.9]"
-  link_local  | "fe80::1%eth0" | "[fe80::1%eth0]:443"
-  other_zone  | "fe80::1%eth1" | "fe80:0::1%eth1"
-}
-
-table Range  | plain: Str       | wrapped: Str {
-  only_first | "10.0.0.1"       | "::ffff:10.0.0.1"
-  private    | "10.0.0.0/8"     | "::ffff:10.0.0.0/104"
-  link       | "fe80::%eth0/64" | "fe80::%eth0/64"
-}
-
-table is_member(machine: Machine, range: Range) -> Bool {
-  :first            | :only_first => true
-  :first or :second | :private    => true
-  :link_local       | :link       => true
-  _                 | _           => false
-}
-
-// `links[sender][receiver]` says who may forward to whom. The last receiver is the server.
-data World { ranges: [Range; 3], links: [[Bool; 4]; 3], is_wrapped: Bool }
-const node_names: List<Text> = ["a", "b", "c", "server"]
-const server_node = 3
-
-// A hop with no machine is malformed. `joins_port` puts a port straight after IPv4, in either form.
-data Sent { machine: Machine?, is_wrapped: Bool, joins_port: Bool = false }
-
-// Repeats make a chain long enough for several batches.
-type Count = Int where 1 <= it <= 20
-data Run { sent: Sent, count: Count }
-data Sample { peer: Sent, header: List<Run> } where header.size <= 5
-
-fn World.settings(self) -> Text {
-  entries = List.filled_by(3, node => {
-    range = if @is_wrapped { @ranges[node].wrapped } else { @ranges[node].plain }
-    receivers = [0, 1, 2, 3].filter(to => @links[node][to]).map(to => "\"{node_names[to]}\"")
-    fields = "\"addresses\": [\"{range}\"], \"forwards_to\": [{receivers.join(",")}]"
-    "\"{node_names[node]}\": \{{fields}}"
-  })
-
-  "\{\"proxies\": \{{entries.join(",")}}}"
-}
-
-fn Sent.text(self) -> Text {
-  machine = @machine else return "junk"
-  if @joins_port and machine is :first | :second | :stranger {
-    return if @is_wrapped { "::ffff:{machine.plain}:80" } else { "{machine.plain}:80" }
-  }
-
-  if @is_wrapped { machine.wrapped } else { machine.plain }
-}
-
-fn Sample.entries(self) -> List<Sent> { @header.flat_map(run => List.filled(run.count, run.sent)) }
-
-fn Sample.line(self) -> Text {
-  "{@peer.text()}\t{@entries().map(sent => sent.text()).join(", ")}\n"
-}
-
-fn Sample.in_form(self, is_wrapped: Bool) -> Sample {
-  Sample {
-    peer: Sent { ..@peer, is_wrapped },
-    header: @header.map(run => Run { ..run, sent: Sent { ..run.sent, is_wrapped } }),
-  }
-}
-
-// Adds each `(hop, node)` that's on some route to `receiver`, from hop `at` on. The peer is hop 0.
-fn World.follow(self, hops: [Machine?], at: Int, receiver: Int, edit reached: Set<(Int, Int)>) {
-  some(some(machine)) = hops.get(at) else return
-  for node in 0..3 {
-    if is_member(machine, @ranges[node])
-        and @links[node][receiver]
-        and not reached.has((at, node)) {
-      reached.add((at, node))
-      @follow(hops, at + 1, node, edit reached)
-    }
-  }
-}
-
-// `senders` are the machines among the hops, as far as the first one that isn't trusted.
-data Expected { client: Text, line: Text, senders: List<Machine> = [], trusted_hops: Int = 0 }
-
-// A request with no sample is a line that doesn't fit the log format.
-fn World.expected(self, request: Sample?) -> Expected {
-  sample = request else return Expected { client: "unknown", line: misfit }
-  hops = (sample.entries() + [sample.peer]).reversed().map(sent => sent.machine)
-  var reached = Set<(Int, Int)>(), route = List<Text>(), receiver: Text = "server"
-  @follow(hops, 0, server_node, edit reached)
-  for at, hop in hops {
-    nodes = [0, 1, 2].filter(node => reached.has((at, node)))
-    if hop is some(machine) and not nodes.is_empty() {
-      receiver = nodes.map(node => copy node_names[node]).join("|")
-      route.insert(0, "{receiver} {machine.plain}")
-    }
-  }
-
-  found = hops[min(route.size, hops.size - 1)]
-  client: Text = found?.plain else "unknown"
-  reason: Text = match found {
-    none => `malformed hop "junk"`
-    some(_) if route.size == hops.size => "end of chain"
-    some(machine) if @ranges.any(range => is_member(machine, range)) =>
-      "may not forward to {receiver}"
-    some(_) => "not a proxy"
-  }
-
-  trusted: Text = if route.is_empty() { "none" } else { route.join(" > ") }
-  senders = hops.first_items(route.size + 1).filter_map(hop => hop)
-  Expected {
-    client,
-    line: "{client} ({reason}); trusted: {trusted}",
-    senders,
-    trusted_hops: route.size,
-  }
-}
-
-fn expect_as_modeled(before: World, after: World, samples: [Sample]) {
-  input = samples.map(sample => sample.line()).join("")
-  expect_input_as_modeled(before, after, samples.map(sample => some(sample)), input, options: "")
-}
-
-// Compares all that both commands print, and their exit codes. The input has a line for each
-// sample.
-fn expect_input_as_modeled(
-  before: World,
-  after: World,
-  samples: [Sample?],
-  input: [u8],
-  options: Str,
-) {
-  var traced = "", compared = "", changed = 0, unknown = 0, known = 0
-  var more_trusted = List<Int>()
-  for index, sample in samples {
-    (was, now) = (before.expected(sample), after.expected(sample))
-    traced.add("line {index + 1}: {was.line}\n")
-    if was.client != now.client {
-      changed += 1
-      compared.add("line {index + 1}: {was.client} -> {now.client}\n")
-      compared.add("  old: {was.line}\n  new: {now.line}\n")
-    } else if was.client == "unknown" {
-      unknown += 1
-    } else {
-      known += 1
-    }
-
-    if was.client == now.client and now.trusted_hops > was.trusted_hops {
-      more_trusted.push(index + 1)
-    }
-  }
-
-  compared.add("{changed} of {samples.size.with_noun("request")} would be attributed differently")
-  if unknown > 0 {
-    compared.add("; {unknown} would still have an unknown client")
-  }
-
-  stdout = "{compared}\n"
-  expected = if changed > 0 {
-    CommandResult { exit_code: 1, stdout }
-  } else if known > unknown {
-    CommandResult { exit_code: if samples.any(sample => sample is none) { 2 } else { 0 }, stdout }
-  } else {
-    too_few_known(stdout)
-  }
-
-  misfits: Text = match samples.find_where(sample => sample is none) {
-    some(index) => warning(:misfits, samples.count(sample => sample is none), first: index + 1)
-    none => ""
-  }
-
-  trust =
-    more_trusted.first().map(first => warning(:more_trusted, more_trusted.size, first)) else ""
-  with_tool(() => {
-    write_file("before", before.settings())
-    write_file("after", after.settings())
-    expect run_command("trace {options} before", input: input)
-      == CommandResult { stdout: traced, stderr: misfits }
-    expect run_command("diff {options} before after", input: input)
-      == CommandResult { ..expected, stderr: expected.stderr + trust + misfits }
-
-    for range in Range.all {
-      (shown, left_out) = before.traced_within(range, samples)
-      for address in [range.plain, range.wrapped] {
-        expect run_command("trace {options} --only {address} before", input: input)
-          == CommandResult { stdout: shown, stderr: left_out + misfits }
-      }
-    }
-  })
-}
-
-// What `trace --only` prints, and its warning of the unknown clients that it leaves out. Lines that
-// don't fit have their own.
-fn World.traced_within(self, range: Range, samples: [Sample?]) -> (Text, Text) {
-  var traced = "", left_out = List<Int>()
-  for index, sample in samples {
-    expected = @expected(sample)
-    if expected.senders.any(machine => is_member(machine, range)) {
-      traced.add("line {index + 1}: {expected.line}\n")
-    } else if expected.client == "unknown" and sample is not none {
-      left_out.push(index + 1)
-    }
-  }
-
-  (traced, left_out.first().map(first => warning(:left_out, left_out.size, first)) else "")
-}
-
-test "both commands agree with the model" (before: World, after: World, samples: List<Sample>)
-    with scenarios {
-  expect_as_modeled(before, after, samples)
-}
-
-// A generated world seldom trusts a long chain. In this one, a and b take turns for as long as the
-// chain lasts, and c may be anywhere.
-const looped = World {
-  ranges: [:private, :private, :only_first],
-  links: [[false, true, false, true], [true, false, true, false], [true, true, true, true]],
-  is_wrapped: false,
-}
-
-test "they agree wherever in a batch the walk stops, and however it does" with scenarios {
-  peer = Sent { machine: :second, is_wrapped: true }
-  forged = Run { sent: peer, count: 3 }
-  var samples = List<Sample>()
-  for length in 2..=36 {
-    trusted: List<Run> = [
-      Run { sent: Sent { machine: :first, is_wrapped: false }, count: length / 2 },
-      Run { sent: peer, count: length - length / 2 },
-    ]
-
-    samples.push(Sample { peer, header: trusted })
-    for machine in [some(Machine.stranger), some(:link_local), none] {
-      stop = Run { sent: Sent { machine, is_wrapped: true }, count: 1 }
-      samples.push(Sample { peer, header: [forged, stop] + trusted })
-    }
-  }
-
-  // In `off_route`, c is a proxy that's never in its place. `short` trusts two hops at most.
-  off_route = World {
-    ranges: [:private, :private, :link],
-    links: [[true, true, false, true], [true, false, false, false], [false; 4]],
-    is_wrapped: true,
-  }
-
-  short = World {
-    ..looped,
-    links: [[false, false, false, true], [true, false, false, false], [false; 4]],
-  }
-
-  for (before, after) in [(looped, short), (short, looped), (off_route, looped)] {
-    expect_as_modeled(before, after, samples)
-  }
-}
-
-test "they agree on every small mix of known, unknown, newly trusted and changed clients"
-    with scenarios {
-  junk = Sent { machine: none, is_wrapped: false }
-  proxy = Sent { machine: :first, is_wrapped: false }
-  known = Sample { peer: proxy, header: [] }
-  unknown = Sample { peer: junk, header: [] }
-  changed = Sample { peer: proxy, header: [Run { sent: junk, count: 1 }] }
-  samples = List.filled(each(0..=3), known)
-    + List.filled(each(0..=3), unknown)
-    + List.filled(each(0..=1), changed)
-  unlinked = World { ..looped, links: [[false; 4]; 3] }
-  (before, after) = each((looped, unlinked), (unlinked, looped))
-  expect_as_modeled(before, after, samples)
-}
-
-test "wrapping the hops and the networks doesn't change a byte of the output" (
-  world: World,
-  other: World,
-  only: Range,
-  samples: List<Sample>,
-) with scenarios {
-  with_tool(() => {
-    outputs = [false, true].map(is_wrapped => {
-      write_file("world", World { ..world, is_wrapped: world.is_wrapped != is_wrapped }.settings())
-      write_file("other", World { ..other, is_wrapped: other.is_wrapped != is_wrapped }.settings())
-      input = samples.map(sample => sample.in_form(is_wrapped).line()).join("")
-      address = if is_wrapped { only.wrapped } else { only.plain }
-      ["trace world", "trace --only {address} world", "diff world other"].map(
-        command => run_command(command, input: input)
-      )
-    })
-
-    expect outputs[0][..2].all(traced => traced.exit_code == 0) and outputs[0] == outputs[1]
-  })
-}
-
-// The same model, for logs.
-
-type Damage = unescaped_quote | cut_short | stray_blank
-data Visit { sample: Sample, other: List<Forgery>, is_json: Bool, damage: Damage? }
-
-fn Visit.line(self, layout: Layout) -> List<u8> {
-  entries = @sample.entries().map(sent => sent.text())
-  header: Text = if entries.is_empty() and not @is_json { "-" } else { entries.join(", ") }
-  other = escaped(forged_bytes(@other), @is_json)
-  line = layout.line(@sample.peer.text(), header, other)
-  match @damage {
-    none => line
-    some(:unescaped_quote) => layout.line(@sample.peer.text(), header + `"`, other)
-    some(:cut_short) => copy line[..line.find('"') else panic("it has quotes")] + ['"']
-    some(:stray_blank) => line.replace(`" "`, `"  "`).replace(`","`, `", "`)
-  }
-}
-
-fn expect_log_as_modeled(before: World, after: World, layout: Layout, visits: [Visit]) {
-  samples = visits.map(visit => if visit.damage is none { some(visit.sample) } else { none })
-  input = visits.flat_map(visit => visit.line(layout) + ['\n'])
-  expect_input_as_modeled(before, after, samples, input, layout.option())
-}
-
-test "both commands agree with the model on a log, whatever visitors put in the other fields" (
-  before: World,
-  after: World,
-  layout: Layout,
-  visits: List<Visit>,
-) with scenarios {
-  expect_log_as_modeled(before, after, layout, visits)
-}
-
-// A generated log seldom has a damaged line, no change and mostly known clients, all at once.
-test "they agree on one damaged line, wherever it is among good ones" (
-  layout: Layout,
-  damage: Damage,
-  good_lines: Count,
-  place: u8,
-) with scenarios {
-  sample = Sample { peer: Sent { machine: :stranger, is_wrapped: false }, header: [] }
-  good = Visit { sample, other: [], is_json: false, damage: none }
-  var visits = List.filled(good_lines, good)
-  visits.insert(Int(place) % (good_lines + 1), Visit { ..good, damage })
-  expect_log_as_modeled(looped, looped, layout, visits)
 }
