@@ -1,18 +1,16 @@
 // Compares all that both commands print, and their exit codes, with what the model expects.
-import server/scenarios { CommandResult, run_command, write_file }
+import server/scenarios { run_command, write_file }
 import ../main { with_tool }
 import ./forgery { Forgery, forged_bytes }
-import ./helpers { too_few_known, warning }
 import ./log_writer { Layout, escaped }
-import ./model { Count, Machine, Range, Run, Sample, Sent, World }
+import ./model { Count, Machine, Range, Run, Sample, Sent, World, expected_diff, expected_trace }
 
 fn expect_as_modeled(before: World, after: World, samples: [Sample]) {
   input = samples.map(sample => sample.line()).join("")
   expect_input_as_modeled(before, after, samples.map(sample => some(sample)), input, options: "")
 }
 
-// Compares all that both commands print, and their exit codes. The input has a line for each
-// sample.
+// The input has a line for each sample, and one with no sample doesn't fit the log format.
 fn expect_input_as_modeled(
   before: World,
   after: World,
@@ -20,60 +18,17 @@ fn expect_input_as_modeled(
   input: [u8],
   options: Str,
 ) {
-  var traced = "", compared = "", changed = 0, unknown = 0, known = 0
-  var more_trusted = List<Int>()
-  for index, sample in samples {
-    (was, now) = (before.expected(sample), after.expected(sample))
-    traced.add("line {index + 1}: {was.line}\n")
-    if was.client != now.client {
-      changed += 1
-      compared.add("line {index + 1}: {was.client} -> {now.client}\n")
-      compared.add("  old: {was.line}\n  new: {now.line}\n")
-    } else if was.client == "unknown" {
-      unknown += 1
-    } else {
-      known += 1
-    }
-
-    if was.client == now.client and now.trusted_hops > was.trusted_hops {
-      more_trusted.push(index + 1)
-    }
-  }
-
-  compared.add("{changed} of {samples.size.with_noun("request")} would be attributed differently")
-  if unknown > 0 {
-    compared.add("; {unknown} would still have an unknown client")
-  }
-
-  stdout = "{compared}\n"
-  expected = if changed > 0 {
-    CommandResult { exit_code: 1, stdout }
-  } else if known > unknown {
-    CommandResult { exit_code: if samples.any(sample => sample is none) { 2 } else { 0 }, stdout }
-  } else {
-    too_few_known(stdout)
-  }
-
-  misfits: Text = match samples.find_where(sample => sample is none) {
-    some(index) => warning(:misfits, samples.count(sample => sample is none), first: index + 1)
-    none => ""
-  }
-
-  trust =
-    more_trusted.first().map(first => warning(:more_trusted, more_trusted.size, first)) else ""
   with_tool(() => {
     write_file("before", before.settings())
     write_file("after", after.settings())
-    expect run_command("trace {options} before", input: input)
-      == CommandResult { stdout: traced, stderr: misfits }
+    expect run_command("trace {options} before", input: input) == expected_trace(before, samples)
     expect run_command("diff {options} before after", input: input)
-      == CommandResult { ..expected, stderr: expected.stderr + trust + misfits }
+      == expected_diff(before, after, samples)
 
     for range in Range.all {
-      (shown, left_out) = before.traced_within(range, samples)
-      for address in [range.plain, range.wrapped] {
-        expect run_command("trace {options} --only {address} before", input: input)
-          == CommandResult { stdout: shown, stderr: left_out + misfits }
+      expected = expected_trace(before, samples, only: range)
+      for address in [range.plain, range.respelled] {
+        expect run_command("trace {options} --only {address} before", input: input) == expected
       }
     }
   })
@@ -89,23 +44,23 @@ test "both commands agree with the model" (before: World, after: World, samples:
 const looped = World {
   ranges: [:private, :private, :only_first],
   links: [[false, true, false, true], [true, false, true, false], [true, true, true, true]],
-  is_wrapped: false,
+  is_respelled: false,
 }
 
 test "both commands agree with the model wherever in a batch the walk stops, and however it does"
     with scenarios {
-  peer = Sent { machine: :second, is_wrapped: true }
+  peer = Sent { machine: :second, is_respelled: true }
   forged = Run { sent: peer, count: 3 }
   var samples = List<Sample>()
   for length in 2..=36 {
     trusted: List<Run> = [
-      Run { sent: Sent { machine: :first, is_wrapped: false }, count: length / 2 },
+      Run { sent: Sent { machine: :first, is_respelled: false }, count: length / 2 },
       Run { sent: peer, count: length - length / 2 },
     ]
 
     samples.push(Sample { peer, header: trusted })
     for machine in [some(Machine.stranger), some(:link_local), none] {
-      stop = Run { sent: Sent { machine, is_wrapped: true }, count: 1 }
+      stop = Run { sent: Sent { machine, is_respelled: true }, count: 1 }
       samples.push(Sample { peer, header: [forged, stop] + trusted })
     }
   }
@@ -114,7 +69,7 @@ test "both commands agree with the model wherever in a batch the walk stops, and
   off_route = World {
     ranges: [:private, :private, :link],
     links: [[true, true, false, true], [true, false, false, false], [false; 4]],
-    is_wrapped: true,
+    is_respelled: true,
   }
 
   short = World {
@@ -127,10 +82,10 @@ test "both commands agree with the model wherever in a batch the walk stops, and
   }
 }
 
-test "both commands agree with the model on every small mix of known, unknown, newly trusted and changed clients"
+test "the model agrees on each small mix of known, unknown, newly trusted and changed clients"
     with scenarios {
-  junk = Sent { machine: none, is_wrapped: false }
-  proxy = Sent { machine: :first, is_wrapped: false }
+  junk = Sent { machine: none, is_respelled: false }
+  proxy = Sent { machine: :first, is_respelled: false }
   known = Sample { peer: proxy, header: [] }
   unknown = Sample { peer: junk, header: [] }
   changed = Sample { peer: proxy, header: [Run { sent: junk, count: 1 }] }
@@ -142,18 +97,24 @@ test "both commands agree with the model on every small mix of known, unknown, n
   expect_as_modeled(before, after, samples)
 }
 
-test "wrapping the hops and the networks doesn't change a byte of the output" (
+test "wrapping or respelling the hops and the networks doesn't change a byte of the output" (
   world: World,
   other: World,
   only: Range,
   samples: List<Sample>,
 ) with scenarios {
   with_tool(() => {
-    outputs = [false, true].map(is_wrapped => {
-      write_file("world", World { ..world, is_wrapped: world.is_wrapped != is_wrapped }.settings())
-      write_file("other", World { ..other, is_wrapped: other.is_wrapped != is_wrapped }.settings())
-      input = samples.map(sample => sample.in_form(is_wrapped).line()).join("")
-      address = if is_wrapped { only.wrapped } else { only.plain }
+    outputs = [false, true].map(is_respelled => {
+      write_file(
+        "world",
+        World { ..world, is_respelled: world.is_respelled != is_respelled }.settings(),
+      )
+      write_file(
+        "other",
+        World { ..other, is_respelled: other.is_respelled != is_respelled }.settings(),
+      )
+      input = samples.map(sample => sample.in_form(is_respelled).line()).join("")
+      address = if is_respelled { only.respelled } else { only.plain }
       ["trace world", "trace --only {address} world", "diff world other"].map(
         command => run_command(command, input: input)
       )
@@ -163,7 +124,7 @@ test "wrapping the hops and the networks doesn't change a byte of the output" (
   })
 }
 
-// The same model, for logs.
+// The same comparison, for logs.
 
 type Damage = unescaped_quote | cut_short | stray_blank
 data Visit { sample: Sample, other: List<Forgery>, is_json: Bool, damage: Damage? }
@@ -203,7 +164,7 @@ test "both commands agree with the model on one damaged line, wherever it is amo
   good_lines: Count,
   place: u8,
 ) with scenarios {
-  sample = Sample { peer: Sent { machine: :stranger, is_wrapped: false }, header: [] }
+  sample = Sample { peer: Sent { machine: :stranger, is_respelled: false }, header: [] }
   good = Visit { sample, other: [], is_json: false, damage: none }
   var visits = List.filled(good_lines, good)
   visits.insert(Int(place) % (good_lines + 1), Visit { ..good, damage })
