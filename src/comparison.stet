@@ -1,20 +1,23 @@
 // Finds the requests that new settings would attribute differently.
-import ./line_count { LineCount }
 import ./proxies { Settings }
 import ./walk { Request, Verdict }
 
 pub data Change { before: Verdict, after: Verdict }
 
+// What new settings would do to one request.
+pub type Effect =
+  | changed(Change)
+  // It keeps its client, but has more trusted hops. That client may be a visitor who would now pass
+  // for a proxy, and only hasn't forged anything yet.
+  | more_trusted
+  | unchanged
+
 // `unknown` counts the requests that have no client under either settings. They haven't changed,
 // but a file in the wrong format is nothing else, and that mustn't look like an all-clear.
-//
-// `more_trusted` has those that keep their client, but with more trusted hops. That client may be
-// a visitor who would now pass for a proxy, and only hasn't forged anything yet.
 pub type Tally {
   pub readonly requests: Int = 0,
   pub readonly changed: Int = 0,
   pub readonly unknown: Int = 0,
-  pub readonly more_trusted: LineCount = LineCount.new(),
 }
   // No request is counted as both changed and unknown.
   claim 0 <= @changed and 0 <= @unknown and @changed + @unknown <= @requests
@@ -28,22 +31,16 @@ pub fn Tally.new() -> Tally {
 // Whether more than half of the requests have a client. With no requests, that's false.
 pub fn Tally.is_mostly_known(self) -> Bool { @requests - @unknown > @unknown }
 
-// Counts one request, and returns both of its verdicts if its client would change.
-pub fn Tally.compare(
-  edit self,
-  current: Settings,
-  proposed: Settings,
-  request: Request,
-  line_number: Int,
-) -> Change? {
-  claim (result is none)
+// Counts one request, and says what the proposed settings would do to it.
+pub fn Tally.compare(edit self, current: Settings, proposed: Settings, request: Request) -> Effect {
+  claim (result is not :changed(_))
     == (request.verdict(current).client() == request.verdict(proposed).client())
-  claim if result is some(change) {
+  claim if result is :changed(change) {
     change.before == request.verdict(current) and change.after == request.verdict(proposed)
   }
 
   claim @requests == old @requests + 1
-  claim @changed == old @changed + (if result is none { 0 } else { 1 })
+  claim @changed == old @changed + (if result is :changed(_) { 1 } else { 0 })
   spec stays_unknown =
     request.verdict(current).client() is none and request.verdict(proposed).client() is none
   claim @unknown == old @unknown + (if stays_unknown { 1 } else { 0 })
@@ -57,14 +54,13 @@ pub fn Tally.compare(
   claim if request is :misfit { @unknown == old @unknown + 1 }
 
   spec trusts_more = request.verdict(proposed).route.size > request.verdict(current).route.size
-  claim @more_trusted.count
-    == old @more_trusted.count + (if result is none and trusts_more { 1 } else { 0 })
+  claim (result is :more_trusted) == (result is not :changed(_) and trusts_more)
 
   // **No silent way in.** If the walk used to stop, and would now go on to whatever else the sender
   // wrote, the request is shown or counted.
   claim if request.verdict(current).stop is not :end_of_chain
       and request.verdict(proposed).stop is :end_of_chain {
-    result is not none or @more_trusted.count > old @more_trusted.count
+    result is not :unchanged
   }
 
   before = request.verdict(current)
@@ -72,10 +68,9 @@ pub fn Tally.compare(
   @requests += 1
   if before.client() == after.client() {
     if before.client() is none { @unknown += 1 }
-    if after.route.size > before.route.size { @more_trusted.add(line_number) }
-    return none
+    return if after.route.size > before.route.size { :more_trusted } else { :unchanged }
   }
 
   @changed += 1
-  Change { before, after }
+  :changed(Change { before, after })
 }

@@ -1,17 +1,18 @@
 // realclient trace [--log-format FORMAT] [--only ADDRESS] PROXIES [REQUESTS]
 // realclient diff [--log-format FORMAT] OLD NEW [REQUESTS]
 //
-// Reads the files and writes the report. The rules are in walk.stet.
+// Reads the files, prints each request's answer, and chooses the exit code. walk.stet decides who
+// the client is, comparison.stet what counts as a change, and warning.stet what's said at the end.
 import cli
 import io
 import system
 import ./comparison { Tally }
-import ./line_count { LineCount }
 import ./log_format { LogFormat }
 import ./network { Network }
 import ./proxies { Settings }
 import ./report
 import ./walk { Request, Verdict }
+import ./warning { Warnings }
 
 // Works out which address in a forwarding chain can be believed.
 // Each line of REQUESTS, or of standard input, is a peer's address and then its X-Forwarded-For.
@@ -79,30 +80,24 @@ fn for_each_request(
   file: cli.File?,
   format: LogFormat?,
   all_settings: [Settings],
-  edit misfits: LineCount,
   handle: fn(Int, Request) fails io.Error,
 ) {
-  claim if succeeds { misfits.count == old misfits.count + misfits_read() }
-
   var line_number = 0
   io.reader_or_stdin(file?.path()).each_line(line => {
     line_number += 1
     if walk.read_request(line, format, all_settings) is some(request) {
-      if request is :misfit { misfits.add(line_number) }
       handle(line_number, request)
     }
   })
 }
 
-// Returns the count of the requests that were left out and that a malformed hop stopped. Any of
-// them may have come from the wanted network.
 fn trace_requests(
   settings: Settings,
   requests: cli.File?,
   format: LogFormat?,
   only: Network?,
-  edit misfits: LineCount,
-) -> LineCount {
+  add: fn([u8]) fails io.Error,
+) -> Warnings {
   // Each verdict that's shown is that of the whole line that was just read.
   claim before report.describe(verdict) {
     last walk.read_request(line, _, _) returned some(request)
@@ -120,46 +115,48 @@ fn trace_requests(
 
   // **Never taken for absent.** A request with an unknown client that isn't shown is counted once:
   // as a line that doesn't fit, or else as left out.
-  claim if succeeds { misfits.count == old misfits.count + misfits_read() }
+  claim if succeeds { result.misfits.count == misfits_read() }
+  claim if succeeds { result.left_out.count == left_out_read(settings, only) }
 
-  claim if succeeds {
-    result.count == walk.read_request.calls.count(
-      call => call.result is some(some(request))
-        and request is not :misfit
-        and request.verdict(settings).client() is none
-        and not is_wanted(request.verdict(settings), only)
-    )
-  }
+  var warnings = Warnings {}
+  for_each_request(requests, format, [copy settings], (line_number, request) => {
+    if request is :misfit { warnings.misfits.add(line_number) }
+    verdict = request.verdict(settings)
+    if only is some(wanted) and not verdict.came_by(wanted) {
+      if verdict.stop is :malformed(_) { warnings.left_out.add(line_number) }
+      return
+    }
 
-  var left_out = LineCount.new()
-  io.with_stdout(add => {
-    for_each_request(requests, format, [copy settings], edit misfits, (line_number, request) => {
-      verdict = request.verdict(settings)
-      if only is some(wanted) and not verdict.came_by(wanted) {
-        if verdict.stop is :malformed(_) { left_out.add(line_number) }
-        return
-      }
-
-      add("line {line_number}: {report.describe(verdict)}\n")
-    })
+    add("line {line_number}: {report.describe(verdict)}\n")
   })
 
-  left_out
+  warnings
 }
 
 spec fn is_wanted(verdict: Verdict, only: Network?) -> Bool {
   if only is some(wanted) { verdict.came_by(wanted) } else { true }
 }
 
+spec fn left_out_read(settings: Settings, only: Network?) -> Int {
+  walk.read_request.calls.count(
+    call => call.result is some(some(request))
+      and request is not :misfit
+      and request.verdict(settings).client() is none
+      and not is_wanted(request.verdict(settings), only)
+  )
+}
+
+data Compared { tally: Tally, warnings: Warnings }
+
 fn compare_requests(
   current: Settings,
   proposed: Settings,
   requests: cli.File?,
   format: LogFormat?,
-  edit misfits: LineCount,
-) -> Tally {
+  add: fn([u8]) fails io.Error,
+) -> Compared {
   // Each line is read far enough for both settings, and those are the ones that are compared.
-  claim before Tally.compare(_, first, second, compared, _) {
+  claim before Tally.compare(_, first, second, compared) {
     identical(first, current)
       and identical(second, proposed)
       and last walk.read_request(line, _, _) returned some(request)
@@ -170,57 +167,67 @@ fn compare_requests(
 
   // Every request is compared, and as many changes are shown as are counted.
   claim if succeeds {
-    result.requests == walk.read_request.calls.count(call => call.result is some(some(_)))
+    result.tally.requests == walk.read_request.calls.count(call => call.result is some(some(_)))
   }
 
-  claim if succeeds { result.changed == report.describe_change.calls.size }
+  claim if succeeds { result.tally.changed == report.describe_change.calls.size }
   claim before report.describe_change(shown) {
-    last Tally.compare returned some(change) and shown == change
+    last Tally.compare returned :changed(change) and shown == change
   }
 
   claim before report.summarize(shown) { shown.requests == Tally.compare.calls.size }
 
   // The counts that decide the exit code are those of all the comparisons.
-  claim if succeeds { result.requests == Tally.compare.calls.size }
-  claim if succeeds and result.changed == 0 { no_client_changed() }
-  claim if succeeds and result.changed + result.unknown < result.requests {
+  claim if succeeds { result.tally.requests == Tally.compare.calls.size }
+  claim if succeeds and result.tally.changed == 0 { no_client_changed() }
+  claim if succeeds and result.tally.changed + result.tally.unknown < result.tally.requests {
     some_client_was_known()
   }
 
-  var tally = Tally.new()
-  io.with_stdout(add => {
-    both = [copy current, copy proposed]
-    for_each_request(requests, format, both, edit misfits, (line_number, request) => {
-      if tally.compare(current, proposed, request, line_number) is some(change) {
-        add("line {line_number}: {report.describe_change(change)}\n")
-      }
-    })
+  // The warnings count each line that doesn't fit, and each request with more trusted hops.
+  claim if succeeds { result.warnings.misfits.count == misfits_read() }
+  claim if succeeds { result.warnings.more_trusted.count == more_trusted_found() }
 
-    add("{report.summarize(tally)}\n")
+  var tally = Tally.new(), warnings = Warnings {}
+  for_each_request(requests, format, [copy current, copy proposed], (line_number, request) => {
+    if request is :misfit { warnings.misfits.add(line_number) }
+    match tally.compare(current, proposed, request) {
+      :changed(change) => add("line {line_number}: {report.describe_change(change)}\n")
+      :more_trusted => warnings.more_trusted.add(line_number)
+      :unchanged => {}
+    }
   })
 
-  tally
+  add("{report.summarize(tally)}\n")
+  warnings.has_too_few_known = tally.changed == 0 and not tally.is_mostly_known()
+  Compared { tally, warnings }
 }
 
 spec fn no_client_changed() -> Bool {
-  every Tally.compare(_, current, proposed, request, _) returned _ {
+  every Tally.compare(_, current, proposed, request) returned _ {
     request.verdict(current).client() == request.verdict(proposed).client()
   }
 }
 
 spec fn some_client_was_known() -> Bool {
-  any Tally.compare(_, current, _, request, _) returned _ {
+  any Tally.compare(_, current, _, request) returned _ {
     request.verdict(current).client() is not none
   }
+}
+
+spec fn more_trusted_found() -> Int {
+  Tally.compare.calls.count(call => call.result is some(:more_trusted))
 }
 
 spec fn misfits_read() -> Int {
   walk.read_request.calls.count(call => call.result is some(some(:misfit)))
 }
 
+// Runs a command to the end of its requests, prints its warnings, and returns its exit code.
 fn run(command: Command) -> u8 {
   claim if succeeds {
-    every compare_requests returned tally {
+    every compare_requests returned compared {
+      tally = compared.tally
       is_mostly_known = 2 * (tally.requests - tally.unknown) > tally.requests
       is_understood = is_mostly_known and misfits_read() == 0
       result == (if tally.changed > 0 { 1 } else if is_understood { 0 } else { 2 })
@@ -233,48 +240,35 @@ fn run(command: Command) -> u8 {
     misfits_read() == 0 and some_client_was_known() and no_client_changed()
   }
 
-  var misfits = LineCount.new()
-  exit_code: u8 = match command {
+  var exit_code: u8 = 0, warnings = Warnings {}
+  io.with_stdout(add => match command {
     :trace(settings, requests, options) => {
       format = read_format(options.log_format)
       only = read_network(options.only)
-      left_out = trace_requests(read_settings(settings), requests, format, only, edit misfits)
-      warn(report.describe_left_out(left_out))
-      0
+      warnings = trace_requests(read_settings(settings), requests, format, only, add)
     }
     :diff(current, proposed, requests, options) => {
       format = read_format(options.log_format)
-      tally = compare_requests(
-        read_settings(current),
-        read_settings(proposed),
-        requests,
-        format,
-        edit misfits,
-      )
-      conclusion = conclude(tally, misfits)
-      warn(report.describe_more_trusted(tally.more_trusted))
-      conclusion
+      compared =
+        compare_requests(read_settings(current), read_settings(proposed), requests, format, add)
+      exit_code = diff_exit_code(compared)
+      warnings = compared.warnings
     }
-  }
+  })
 
-  warn(report.describe_misfits(misfits))
+  for message in warnings.messages() { print_message(message) }
   exit_code
 }
 
-fn warn(warning: Text?) {
-  if warning is some(text) { Log.line("realclient: {system.unquoted_line(text)}") }
-}
-
-// Returns diff's exit code.
-fn conclude(tally: Tally, misfits: LineCount) -> u8 {
-  if tally.changed > 0 { return exit_changed }
-  if not tally.is_mostly_known() {
-    return io.report(exit_trouble, "realclient: too few requests with a known client to compare")
-  }
+fn diff_exit_code(compared: Compared) -> u8 {
+  if compared.tally.changed > 0 { return exit_changed }
 
   // A line that doesn't fit may hide a change.
-  if misfits.count > 0 { exit_trouble } else { 0 }
+  warnings = compared.warnings
+  if warnings.has_too_few_known or warnings.misfits.count > 0 { exit_trouble } else { 0 }
 }
+
+fn print_message(message: Str) { Log.line("realclient: {system.unquoted_line(message)}") }
 
 fn main() -> u8 {
   command = cli.read<Command>("realclient", reject_repeats: true) catch e { return cli.report(e) }
@@ -287,6 +281,7 @@ fn main() -> u8 {
       io.Error(failure) => "{failure.unquoted()}"
     }
 
-    io.report(exit_trouble, "realclient: {system.unquoted_line(message)}")
+    print_message(message)
+    exit_trouble
   }
 }

@@ -1,8 +1,8 @@
-// Words verdicts for people. Nothing beyond the hop that stopped the walk is ever shown.
+// Words the verdicts, the comparisons and a log format's refusals. Nothing beyond the hop that
+// stopped the walk is ever shown.
 import json
 import printf
 import ./comparison { Change, Tally }
-import ./line_count { LineCount }
 import ./log_format { Hazard, Missing }
 import ./proxies
 import ./walk { Trusted, Verdict }
@@ -25,25 +25,6 @@ pub fn summarize(tally: Tally) -> Text {
   summary = "{tally.changed.with_commas()} of {requests} would be attributed differently"
   if tally.unknown == 0 { return summary }
   "{summary}; {tally.unknown.with_commas()} would still have an unknown client"
-}
-
-// Returns none if every line fit.
-pub fn describe_misfits(misfits: LineCount) -> Text? {
-  first = try misfits.first_line
-  lines = misfits.count.with_noun("line doesn't", "lines don't")
-  "{lines} fit the log format; the first is line {first}"
-}
-
-pub fn describe_more_trusted(more_trusted: LineCount) -> Text? {
-  first = try more_trusted.first_line
-  requests = more_trusted.count.with_noun("unchanged request")
-  "more hops would be trusted in {requests}; the first is line {first}"
-}
-
-pub fn describe_left_out(left_out: LineCount) -> Text? {
-  first = try left_out.first_line
-  requests = left_out.count.with_noun("request")
-  "--only left out {requests} stopped by a malformed hop; the first is line {first}"
 }
 
 pub fn describe_missing(missing: Missing) -> Text {
