@@ -5,6 +5,11 @@ import ./chain { Fields }
 const main_format = `$remote_addr - $remote_user [$time_local] "$request" $status `
   + `$body_bytes_sent "$http_referer" "$http_user_agent" "$http_x_forwarded_for"`
 
+// nginx's realip module rewrites $remote_addr from a header, and keeps the true peer in this
+// variable.
+const true_peer_name = "realip_remote_addr"
+const true_peer_variable = "$" + true_peer_name
+
 const header_variable = "$http_x_forwarded_for"
 const name_bytes = ascii_set_where(byte => byte is 'a'..='z' | 'A'..='Z' | '0'..='9' | '_')
 const quote_or_backslash = ascii_set("\"\\")
@@ -18,15 +23,19 @@ claim every byte: u8 {
 pub type LogFormat { pieces: List<List<u8>>, peer_at: Size, header_at: Size }
   claim @peer_at < @pieces.size and 0 < @header_at < @pieces.size
 
+// How a format writes the true peer's variable. A name that has a capital is `capitalized`, in
+// braces or not.
+type Spelling = plain | braced | capitalized
+
 // The variables that a format has no place for.
 pub data Missing { peer: Text?, header: Text? }
 
-// What a format can't have anywhere.
+// What a format can't have anywhere. Only the plain spelling of the true peer can be the peer's
+// place, so with another, a rewritten $remote_addr would be taken for the peer. A backslash before
+// a variable would pair with the first byte that a visitor sent.
 pub table Hazard | description: Str                               | advice: Str {
-  // Neither is read as that variable, so a rewritten $remote_addr would be taken for the peer.
   braced_peer    | `"${realip_remote_addr}"`                      | "leave out the braces"
   capital_peer   | "a capital letter in the true peer's variable" | "write $realip_remote_addr"
-  // The backslash would pair with the first byte that a visitor sent.
   backslash      | `"\$"`                                         | "a backslash before a variable can undo an escape"
 }
 
@@ -114,45 +123,43 @@ pub fn LogFormat.fields(self, line: [u8]) -> Fields? {
 
 fn Hazard.is_in(self, format: [u8]) -> Bool {
   match self {
-    :braced_peer => format.contains(`${realip_remote_addr}`)
-    :capital_peer => has_capital_peer(format)
+    :braced_peer => has_true_peer(format, :braced)
+    :capital_peer => has_true_peer(format, :capitalized)
     :backslash => format.contains(`\$`)
   }
 }
 
-fn has_capital_peer(format: [u8]) -> Bool {
-  claim result == capitalizes_true_peer(format)
-
-  wanted = "realip_remote_addr"
-  for at, byte in format {
-    if byte == '$' and variable_name(format[at + 1..]) is some(name) {
-      if name.equals_no_case_ascii(wanted) and name != wanted { return true }
-    }
-  }
-
-  false
-}
-
-// Reads the name that follows a $, in braces or not. Returns none if its brace isn't closed.
-fn variable_name(text: [u8]) -> [u8]? {
-  if text.first() != '{' { return text[..text.skip(0, name_bytes)] }
-  end = text.skip(1, name_bytes)
-  if text.get(end) == '}' { text[1..end] } else { none }
-}
-
-// nginx's realip module rewrites $remote_addr from a header, and keeps the true peer in the other.
 fn peer_variable(format: [u8]) -> Str {
   claim result.bytes == peer_name(format)
 
-  if has_variable(format, "$realip_remote_addr") { "$realip_remote_addr" } else { "$remote_addr" }
+  if has_true_peer(format, :plain) { true_peer_variable } else { "$remote_addr" }
 }
 
-fn has_variable(format: [u8], variable: [u8]) -> Bool {
+fn has_true_peer(format: [u8], spelling: Spelling) -> Bool {
+  claim result == match spelling {
+    :plain => peer_name(format) == "$realip_remote_addr"
+    :braced => has_text(format, `${realip_remote_addr}`)
+    :capitalized => capitalizes_true_peer(format)
+  }
+
   for at, byte in format {
-    if byte == '$' and format[at..format.skip(at + 1, name_bytes)] == variable { return true }
+    if byte == '$' and true_peer_spelling(format[at + 1..]) == spelling { return true }
   }
 
   false
+}
+
+// Reads the variable that follows a $. Returns none if it isn't the true peer, or if its brace
+// isn't closed.
+fn true_peer_spelling(text: [u8]) -> Spelling? {
+  is_braced = text.first() == '{'
+  start = if is_braced { 1 } else { 0 }
+  end = text.skip(start, name_bytes)
+  if is_braced and text.get(end) != '}' { return none }
+
+  name = text[start..end]
+  if not name.equals_no_case_ascii(true_peer_name) { return none }
+  if name != true_peer_name { :capitalized } else if is_braced { :braced } else { :plain }
 }
 
 // Finds the first piece that's just this variable, and has a quote on each side.

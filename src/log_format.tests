@@ -67,14 +67,14 @@ test "a format with no place for the header is refused" {
   }
 }
 
-test "so is one with no place for the peer" {
+test "a format with no place for the peer is refused" {
   start = each("", "$remote_addr", "$remote_addr\t", " $remote_addr ", "$remote_address ")
   expect places(
     start + header + each("", "$remote_addr", ` "$remote_addr:$remote_port"`)
   ) fails Missing { peer: "$remote_addr", header: none }
 }
 
-test "one with neither is refused for both" {
+test "a format with no place for the peer or the header is refused for both" {
   expect places(each("", "combined", "main ")) fails Missing {
     peer: "$remote_addr",
     header: "$http_x_forwarded_for",
@@ -93,13 +93,15 @@ test "a format with $realip_remote_addr in braces is refused, even if it has its
   expect places(format) fails Hazardous { hazards: [:braced_peer] }
 }
 
-test "so is one with a backslash before a $, even after another backslash" {
+test "a format with a backslash before a $ is refused, even after another backslash" {
   start = each("$remote_addr {header}", "") + each(`\`, ` CORP\\`, `\\\`)
   rest = each("$remote_user", "$realip_remote_addr" + each("", ":80", "$a", "é"), `${status}`, "$")
   expect places(start + rest) fails Hazardous { hazards: [:backslash] }
 }
 
-test "so is one with any capital in $realip_remote_addr, in braces or not" (capitals: [Bool; 18]) {
+test "a format with any capital in $realip_remote_addr is refused, in braces or not" (
+  capitals: [Bool; 18],
+) {
   small = "realip_remote_addr"
   name = List
     .filled_by(18, at => if capitals[at] { small[at].upper_ascii() } else { small[at] })
@@ -181,7 +183,7 @@ test "a line doesn't fit with too few pieces or too many" {
   expect found(leading, line) is none
 }
 
-test "nor if a piece that has no $ differs at all" {
+test "a line doesn't fit if a piece that has no $ differs at all" {
   expect found(leading, each(`::1 "a"  "::3"`, `::1 "a""::3"`, `::1 "a" "::3" `)) is none
   expect found(quoted, each(`IP="::1" 200 "::3";`, ` ip="::1" 200 "::3";`, `ip="::1" 200 "::3"`))
     is none
