@@ -18,10 +18,13 @@ claim every byte: u8 {
   quote_or_backslash.has(byte) == (byte == '"' or byte == '\\')
 }
 
-// The format, cut at its quotes, with the positions of the pieces that matter. A peer that's in the
-// first piece begins the format, and any other is quoted.
-pub type LogFormat { pieces: List<List<u8>>, peer_at: Size, header_at: Size }
-  claim @peer_at < @pieces.size and 0 < @header_at < @pieces.size
+// The format, cut at its quotes, with the peer's place and the position of the header's piece.
+pub type LogFormat { pieces: List<List<u8>>, peer_place: PeerPlace, header_at: Size }
+  claim 0 < @header_at < @pieces.size
+  claim if @peer_place is :quoted(at) { 0 < at < @pieces.size }
+
+// The peer is all that's before a line's first space, or else the whole piece at this position.
+type PeerPlace = line_start | quoted(Size)
 
 // How a format writes the true peer's variable. A name that has a capital is `capitalized`, in
 // braces or not.
@@ -50,11 +53,11 @@ pub fn LogFormat.parse(argument: [u8]) -> LogFormat {
     == (not has_text(written, `${realip_remote_addr}`)
       and not has_text(written, `\$`)
       and not capitalizes_true_peer(written)
-      and peer_place_in(written) is not none
+      and has_peer_place(written)
       and header_place_in(written) is not none)
   claim if succeeds {
     result.pieces == pieces_of(written)
-      and peer_place_in(written) == result.peer_at
+      and is_peer_place(written, result.peer_place)
       and header_place_in(written) == result.header_at
   }
 
@@ -71,14 +74,19 @@ pub fn LogFormat.parse(argument: [u8]) -> LogFormat {
 
   pieces = cut(text)
   peer = peer_variable(text)
-  peer_place = if text.starts_with(peer + " ") { some(0) } else { quoted_place(pieces, peer) }
-  header_place = quoted_place(pieces, header_variable)
-  (some(peer_at), some(header_at)) = (peer_place, header_place) else fail Missing {
-    peer: if peer_place is none { peer } else { none },
-    header: if header_place is none { header_variable } else { none },
+  found_peer: PeerPlace? = if text.starts_with(peer + " ") {
+    :line_start
+  } else {
+    quoted_place(pieces, peer).map(at => PeerPlace.quoted(at))
   }
 
-  LogFormat { pieces, peer_at, header_at }
+  found_header = quoted_place(pieces, header_variable)
+  (some(peer_place), some(header_at)) = (found_peer, found_header) else fail Missing {
+    peer: if found_peer is none { peer } else { none },
+    header: if found_header is none { header_variable } else { none },
+  }
+
+  LogFormat { pieces, peer_place, header_at }
 }
 
 // Returns none if the line doesn't fit. It's cut only as far as the format goes, so a line of a
@@ -89,7 +97,7 @@ pub fn LogFormat.fields(self, line: [u8]) -> Fields? {
     found.peer == @peer_in(line) and found.header == @header_in(line)
   }
 
-  var peer = line.cut(' ').0, header = line[..0], rest = line
+  var peer = line[..0], header = line[..0], rest = line
   for at, wanted in @pieces {
     spec all = pieces_of(line)
 
@@ -100,7 +108,7 @@ pub fn LogFormat.fields(self, line: [u8]) -> Fields? {
     }
 
     invariant every done in 0..at { @pieces[done].has('$') or all[done] == @pieces[done] }
-    invariant peer == if 0 < @peer_at < at { all[@peer_at] } else { line.cut(' ').0 }
+    invariant if @peer_place is :quoted(peer_at) and peer_at < at { peer == all[peer_at] }
     invariant if @header_at < at and all[@header_at] != "-" {
       header == all[@header_at]
     } else {
@@ -113,11 +121,12 @@ pub fn LogFormat.fields(self, line: [u8]) -> Fields? {
     if (end == rest.size) != is_last { return none }
     if not wanted.has('$') and piece != wanted { return none }
 
-    if at == @peer_at and at > 0 { peer = piece }
+    if @peer_place == :quoted(at) { peer = piece }
     if at == @header_at and piece != "-" { header = piece }
     if not is_last { rest = rest[end + 1..] }
   }
 
+  if @peer_place is :line_start { peer = line.cut(' ').0 }
   Fields { peer, header }
 }
 
@@ -265,9 +274,19 @@ spec fn capitalizes_true_peer(format: [u8]) -> Bool {
   }
 }
 
-spec fn peer_place_in(format: [u8]) -> Int? {
-  name = peer_name(format)
-  if (name + [' ']).is_prefix_of(format) { 0 } else { first_quoted(pieces_of(format), name) }
+spec fn begins_with_peer(format: [u8]) -> Bool { (peer_name(format) + [' ']).is_prefix_of(format) }
+
+spec fn has_peer_place(format: [u8]) -> Bool {
+  begins_with_peer(format) or first_quoted(pieces_of(format), peer_name(format)) is not none
+}
+
+// It's the first of the peer's places.
+spec fn is_peer_place(format: [u8], place: PeerPlace) -> Bool {
+  match place {
+    :line_start => begins_with_peer(format)
+    :quoted(at) =>
+      not begins_with_peer(format) and first_quoted(pieces_of(format), peer_name(format)) == at
+  }
 }
 
 spec fn header_place_in(format: [u8]) -> Int? {
@@ -282,7 +301,10 @@ spec fn LogFormat.matches(self, pieces: [[u8]]) -> Bool {
 }
 
 spec fn LogFormat.peer_in(self, line: [u8]) -> [u8] {
-  if @peer_at == 0 { line.cut(' ').0 } else { pieces_of(line).get(@peer_at) else [] }
+  match @peer_place {
+    :line_start => line.cut(' ').0
+    :quoted(at) => pieces_of(line).get(at) else []
+  }
 }
 
 spec fn LogFormat.header_in(self, line: [u8]) -> [u8] {
@@ -314,10 +336,9 @@ spec fn line_of(pieces: [[u8]]) -> [u8] {
 // line isn't skipped, it fits, and its peer and header are the ones that the log wrote.
 pub proof fn no_field_reaches_another(format: LogFormat, written: [[u8]], peer: [u8]) {
   require format.matches(written) and every piece in written { is_escaped(piece) }
-  require if format.peer_at > 0 {
-    written[format.peer_at] == peer
-  } else {
-    not peer.has(' ') and (peer + [' ']).is_prefix_of(written[0])
+  require match format.peer_place {
+    :line_start => not peer.has(' ') and (peer + [' ']).is_prefix_of(written[0])
+    :quoted(at) => written[at] == peer
   }
 
   spec line = line_of(written)

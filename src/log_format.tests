@@ -12,10 +12,10 @@ test "a backslash and the byte after it never cut" {
   expect shown_pieces(`"\`) == `|\`
 }
 
-// Gives the positions of the peer's piece and the header's.
-fn places(text: Str) -> (Int, Int) {
+// Gives the peer's place, and the position of the header's piece.
+fn places(text: Str) -> (PeerPlace, Int) {
   format = LogFormat.parse(text)
-  (format.peer_at, format.header_at)
+  (format.peer_place, format.header_at)
 }
 
 const header = `"$http_x_forwarded_for"`
@@ -24,19 +24,19 @@ test "main is the stock format" {
   stock = `$remote_addr - $remote_user [$time_local] "$request" $status $body_bytes_sent `
     + `"$http_referer" "$http_user_agent" "$http_x_forwarded_for"`
   expect LogFormat.parse("main") == LogFormat.parse(stock)
-  expect places("main") == (0, 7)
+  expect places("main") == (:line_start, 7)
 }
 
 test "the first place counts, and a mention that isn't one is passed over" {
-  expect places(`$remote_addr "$remote_addr" ` + header + header) == (0, 3)
-  expect places(`$remote_addr:1 "$remote_addr" "$remote_addr" ` + header) == (1, 5)
-  expect places(`$remote_addr " $http_x_forwarded_for" ` + header) == (0, 3)
-  expect places(`"a"$remote_addr` + header) == (2, 3)
+  expect places(`$remote_addr "$remote_addr" ` + header + header) == (:line_start, 3)
+  expect places(`$remote_addr:1 "$remote_addr" "$remote_addr" ` + header) == (:quoted(1), 5)
+  expect places(`$remote_addr " $http_x_forwarded_for" ` + header) == (:line_start, 3)
+  expect places(`"a"$remote_addr` + header) == (:quoted(2), 3)
 }
 
 test "the peer is $realip_remote_addr if the format has that anywhere" {
-  expect places("$remote_addr " + header + ` "$realip_remote_addr"`) == (3, 1)
-  expect places(`$realip_remote_addr "$remote_addr" ` + header) == (0, 3)
+  expect places("$remote_addr " + header + ` "$realip_remote_addr"`) == (:quoted(3), 1)
+  expect places(`$realip_remote_addr "$remote_addr" ` + header) == (:line_start, 3)
 
   mention = each("", " peer=", "$", "$a") + "$realip_remote_addr" + each("", ":80", "$a", "é")
   expect places("$remote_addr " + header + mention) fails Missing {
@@ -47,7 +47,7 @@ test "the peer is $realip_remote_addr if the format has that anywhere" {
 
 test "a longer name is another variable" {
   other = "$realip_remote_addr" + each("s", "S", "2", "_")
-  expect places("$remote_addr {header} \"{other}\" realip_remote_addr") == (0, 1)
+  expect places("$remote_addr {header} \"{other}\" realip_remote_addr") == (:line_start, 1)
 }
 
 test "a format with no place for the header is refused" {
@@ -124,7 +124,7 @@ test "other variables may have capitals" {
     `{REALIP_REMOTE_ADDR} ${`,
   )
 
-  expect places("$remote_addr {header} {rest}") == (0, 1)
+  expect places("$remote_addr {header} {rest}") == (:line_start, 1)
 }
 
 test "other braces and backslashes are allowed" {
@@ -137,7 +137,7 @@ test "other braces and backslashes are allowed" {
     `\ $status$\`,
   )
 
-  expect places("$remote_addr {header} {rest}") == (0, 1)
+  expect places("$remote_addr {header} {rest}") == (:line_start, 1)
 }
 
 // Gives the peer and the header, or none if the line doesn't fit.
