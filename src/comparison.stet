@@ -1,6 +1,7 @@
 // Finds the requests that new settings would attribute differently.
 import ./proxies { Settings }
-import ./walk { Request, Verdict }
+import ./reading { Request }
+import ./walk { Verdict }
 
 pub data Change { before: Verdict, after: Verdict }
 

@@ -1,8 +1,9 @@
 // realclient trace [--log-format FORMAT] [--only ADDRESS] PROXIES [REQUESTS]
 // realclient diff [--log-format FORMAT] OLD NEW [REQUESTS]
 //
-// Reads the files, prints each request's answer, and chooses the exit code. walk.stet decides who
-// the client is, comparison.stet what counts as a change, and warning.stet what's said at the end.
+// Reads the files, prints each request's answer, and chooses the exit code. reading.stet turns a
+// line into a request, walk.stet decides who its client is, comparison.stet what counts as a
+// change, and warning.stet what's said at the end.
 import cli
 import io
 import system
@@ -10,8 +11,9 @@ import ./comparison { Tally }
 import ./log_format { LogFormat }
 import ./network { Network }
 import ./proxies { Settings }
+import ./reading { Request }
 import ./report
-import ./walk { Request, Verdict }
+import ./walk { Verdict }
 import ./warning { Warnings }
 
 // Works out which address in a forwarding chain can be believed.
@@ -85,7 +87,7 @@ fn for_each_request(
   var line_number = 0
   io.reader_or_stdin(file?.path()).each_line(line => {
     line_number += 1
-    if walk.read_request(line, format, all_settings) is some(request) {
+    if reading.read_request(line, format, all_settings) is some(request) {
       handle(line_number, request)
     }
   })
@@ -100,15 +102,15 @@ fn trace_requests(
 ) -> Warnings {
   // Each verdict that's shown is that of the whole line that was just read.
   claim before report.describe(verdict) {
-    last walk.read_request(line, _, _) returned some(request)
+    last reading.read_request(line, _, _) returned some(request)
       and verdict == request.verdict(settings)
-      and walk.stands_for_the_line(settings, request, line, format)
+      and reading.is_read_far_enough(settings, request, line, format)
   }
 
   // No other request is shown, and as many are shown as match.
   claim before report.describe(verdict) { is_wanted(verdict, only) }
   claim if succeeds {
-    report.describe.calls.size == walk.read_request.calls.count(
+    report.describe.calls.size == reading.read_request.calls.count(
       call => call.result is some(some(request)) and is_wanted(request.verdict(settings), only)
     )
   }
@@ -138,7 +140,7 @@ spec fn is_wanted(verdict: Verdict, only: Network?) -> Bool {
 }
 
 spec fn left_out_read(settings: Settings, only: Network?) -> Int {
-  walk.read_request.calls.count(
+  reading.read_request.calls.count(
     call => call.result is some(some(request))
       and request is not :misfit
       and request.verdict(settings).client() is none
@@ -159,15 +161,15 @@ fn compare_requests(
   claim before Tally.compare(_, first, second, compared) {
     identical(first, current)
       and identical(second, proposed)
-      and last walk.read_request(line, _, _) returned some(request)
+      and last reading.read_request(line, _, _) returned some(request)
       and compared == request
-      and walk.stands_for_the_line(current, request, line, format)
-      and walk.stands_for_the_line(proposed, request, line, format)
+      and reading.is_read_far_enough(current, request, line, format)
+      and reading.is_read_far_enough(proposed, request, line, format)
   }
 
   // Every request is compared, and as many changes are shown as are counted.
   claim if succeeds {
-    result.tally.requests == walk.read_request.calls.count(call => call.result is some(some(_)))
+    result.tally.requests == reading.read_request.calls.count(call => call.result is some(some(_)))
   }
 
   claim if succeeds { result.tally.changed == report.describe_change.calls.size }
@@ -220,7 +222,7 @@ spec fn more_trusted_found() -> Int {
 }
 
 spec fn misfits_read() -> Int {
-  walk.read_request.calls.count(call => call.result is some(some(:misfit)))
+  reading.read_request.calls.count(call => call.result is some(some(:misfit)))
 }
 
 // Runs a command to the end of its requests, prints its warnings, and returns its exit code.

@@ -1,12 +1,8 @@
 // Walks a chain backward from the server, to find who can be believed. Hops are nearest first.
 import ./address { Address }
 import ./chain { Hop }
-import ./log_format { LogFormat }
 import ./network { Network }
 import ./proxies { Proxy, Settings, server }
-
-// What's read from one line. A misfit is a line of a log that doesn't fit its format.
-pub type Request = hops(List<Hop>) | misfit
 
 // A hop that's trusted, with the names of all the proxies that it may be.
 pub data Trusted { address: Address, names: List<Text> }
@@ -38,24 +34,6 @@ pub fn Verdict.came_by(self, wanted: Network) -> Bool {
     or (@client() is some(sender) and wanted.contains(sender))
 }
 
-pub fn Request.verdict(self, settings: Settings) -> Verdict {
-  claim if self is :hops(hops) { result == walk(settings, hops) }
-  claim if self is :hops(hops) and hops.size > 0 {
-    (result.client() is none) == (result.stop is :malformed(_))
-  }
-
-  // **Never guessed at.** A line that doesn't fit has no client, and nothing in it is trusted.
-  claim if self is :misfit { result.client() is none and result.route.size == 0 }
-  claim if self is :misfit {
-    every wanted: Network { not result.came_by(wanted) }
-  }
-
-  match self {
-    :hops(hops) => walk(settings, hops)
-    :misfit => Verdict { route: [], stop: :misfit }
-  }
-}
-
 pub fn walk(settings: Settings, hops: [Hop]) -> Verdict {
   claim is_route(settings.proxies, hops, result.route)
   claim is_stop(settings.proxies, hops, result.route, result.stop)
@@ -84,75 +62,6 @@ pub fn walk(settings: Settings, hops: [Hop]) -> Verdict {
   }
 
   Verdict { route, stop: :end_of_chain }
-}
-
-// Reads a line's hops at least as far as a walk would go under any of the settings. The line is a
-// log's if there's a format. Returns none for a blank line or a comment, and a log has no comments.
-pub fn read_request(line: [u8], format: LogFormat?, all_settings: [Settings]) -> Request? {
-  claim (result is none)
-    == if format is none { chain.is_blank_or_comment(line) } else { chain.is_all_blank(line) }
-  claim if result is some(:hops(hops)) {
-    entries(line, format) is some(all) and hops.size > 0 and chain.are_nearest_hops(all, hops)
-  }
-
-  claim if result is some(request) {
-    every settings in all_settings { stands_for_the_line(settings, request, line, format) }
-  }
-
-  if format is some(log) {
-    if chain.is_blank(line) { return none }
-    fields = log.fields(line) else return Request.misfit
-    Request.hops(read_hops(fields, all_settings))
-  } else {
-    Request.hops(read_hops(try chain.plain_fields(line), all_settings))
-  }
-}
-
-fn read_hops(fields: chain.Fields, all_settings: [Settings]) -> List<Hop> {
-  claim result.size > 0 and chain.are_nearest_hops(fields.entries(), result)
-  claim every settings in all_settings { stand_for(settings, result, fields.entries()) }
-
-  hops = chain.parse(fields, nearest => all_settings.all(settings => is_settled(settings, nearest)))
-  prove every settings in all_settings { stand_for(settings, hops, fields.entries()) } by {
-    whole_or_settled_is_enough(settings, hops, fields.entries())
-  }
-
-  hops
-}
-
-// A line's entries, nearest first, or none if it doesn't fit the format.
-spec fn entries(line: [u8], format: LogFormat?) -> [[u8]]? {
-  log = format else return chain.plain_entries(line)
-  log.fields(line)?.entries()
-}
-
-// The request is a misfit just if the line doesn't fit, and otherwise has enough of its hops.
-pub spec fn stands_for_the_line(
-  settings: Settings,
-  request: Request,
-  line: [u8],
-  format: LogFormat?,
-) -> Bool {
-  match request {
-    :hops(hops) => entries(line, format) is some(all) and stand_for(settings, hops, all)
-    :misfit => entries(line, format) is none
-  }
-}
-
-// The verdict is the whole chain's, whatever the entries that weren't read would have been.
-spec fn stand_for(settings: Settings, hops: [Hop], all: [[u8]]) -> Bool {
-  every whole: List<Hop> {
-    if whole.size == all.size
-        and hops.is_prefix_of(whole)
-        and walk(settings, whole) returns verdict {
-      walk(settings, hops) == verdict
-    }
-  }
-}
-
-// Whether these nearest hops decide the verdict, whatever comes after them.
-fn is_settled(settings: Settings, nearest: [Hop]) -> Bool {
-  walk(settings, nearest).stop is not :end_of_chain
 }
 
 // Returns the names of the proxies that have this address and may forward to one of the receivers.
@@ -260,29 +169,6 @@ pub proof fn a_stranger_frames_nobody(settings: Settings, hops: [Hop], at: Size,
     and every proxy in settings.proxies { not proxy.has_address(stranger) }
   require every hop in hops[..at + 1] { not (hop is :address(sender) and wanted.contains(sender)) }
   claim not walk(settings, hops).came_by(wanted)
-}
-
-// So a chain needn't be parsed to its end.
-pub proof fn settled_hops_are_enough(settings: Settings, hops: [Hop], count: Size) {
-  require count <= hops.size and is_settled(settings, hops[..count])
-  claim walk(settings, hops[..count]) == walk(settings, hops)
-
-  nothing_beyond_matters(settings, hops[..count], hops)
-}
-
-proof fn whole_or_settled_is_enough(settings: Settings, hops: [Hop], all: [[u8]]) {
-  require hops.size == all.size or is_settled(settings, hops)
-  claim stand_for(settings, hops, all)
-
-  prove every whole: List<Hop> {
-    if whole.size == all.size
-        and hops.is_prefix_of(whole)
-        and walk(settings, whole) returns verdict {
-      walk(settings, hops) == verdict
-    }
-  } by {
-    if hops.size < whole.size { settled_hops_are_enough(settings, whole, hops.size) }
-  }
 }
 
 proof fn routes_agree(
