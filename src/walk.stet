@@ -1,4 +1,6 @@
 // Walks a chain backward from the server, to find who can be believed. Hops are nearest first.
+part proofs/walk
+
 import ./address { Address }
 import ./chain { Hop }
 import ./network { Network }
@@ -124,6 +126,8 @@ spec fn is_stop(proxies: [Proxy], hops: [Hop], route: [Trusted], stop: Stop) -> 
   }
 }
 
+// The rest of this file is what the walk guarantees, for any settings and any hops.
+
 // The client is the first untrusted hop, or the farthest one if they're all trusted. It's unknown
 // just when that hop is malformed.
 pub proof fn the_client_is_where_trust_ends(settings: Settings, hops: [Hop]) {
@@ -155,38 +159,6 @@ pub proof fn nothing_beyond_matters(settings: Settings, hops: [Hop], forged: [Ho
   )
 }
 
-// A request came by a network just if one of its hops is in it, as far as the first untrusted one.
-pub proof fn came_by_its_nearest_hops(settings: Settings, hops: [Hop], wanted: Network) {
-  claim walk(settings, hops).came_by(wanted) == any at in 0..=walk(settings, hops).route.size {
-    hops.get(at) is some(:address(sender)) and wanted.contains(sender)
-  }
-}
-
-// **No framing.** Whatever a stranger writes in a header, their request never came by a network
-// that has neither them nor a hop between them and the server.
-pub proof fn a_stranger_frames_nobody(settings: Settings, hops: [Hop], at: Size, wanted: Network) {
-  require hops.get(at) is some(:address(stranger))
-    and every proxy in settings.proxies { not proxy.has_address(stranger) }
-  require every hop in hops[..at + 1] { not (hop is :address(sender) and wanted.contains(sender)) }
-  claim not walk(settings, hops).came_by(wanted)
-}
-
-proof fn routes_agree(
-  proxies: [Proxy],
-  a: [Hop],
-  a_route: [Trusted],
-  b: [Hop],
-  b_route: [Trusted],
-  count: Size,
-) {
-  require is_route(proxies, a, a_route) and is_route(proxies, b, b_route)
-  require count <= a_route.size and count <= b_route.size
-  require every at in 0..count { a[at] == b[at] }
-  claim every at in 0..count { a_route[at] == b_route[at] }
-
-  if count > 0 { routes_agree(proxies, a, a_route, b, b_route, count - 1) }
-}
-
 // **Never skipped.** Nothing at or beyond a malformed hop is trusted, or taken for the client.
 pub proof fn malformed_is_never_skipped(settings: Settings, hops: [Hop], bad: Size) {
   require hops.get(bad) is some(:malformed(_))
@@ -207,4 +179,20 @@ pub proof fn a_stranger_is_the_client(
   require every proxy in settings.proxies { not proxy.has_address(stranger) }
   claim walk(settings, hops).route.size <= at
   claim if walk(settings, hops).route.size == at { walk(settings, hops).client() == stranger }
+}
+
+// A request came by a network just if one of its hops is in it, as far as the first untrusted one.
+pub proof fn came_by_its_nearest_hops(settings: Settings, hops: [Hop], wanted: Network) {
+  claim walk(settings, hops).came_by(wanted) == any at in 0..=walk(settings, hops).route.size {
+    hops.get(at) is some(:address(sender)) and wanted.contains(sender)
+  }
+}
+
+// **No framing.** Whatever a stranger writes in a header, their request never came by a network
+// that has neither them nor a hop between them and the server.
+pub proof fn a_stranger_frames_nobody(settings: Settings, hops: [Hop], at: Size, wanted: Network) {
+  require hops.get(at) is some(:address(stranger))
+    and every proxy in settings.proxies { not proxy.has_address(stranger) }
+  require every hop in hops[..at + 1] { not (hop is :address(sender) and wanted.contains(sender)) }
+  claim not walk(settings, hops).came_by(wanted)
 }
