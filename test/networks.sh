@@ -1,23 +1,20 @@
 #!/bin/sh
-# Runs the built program, $PROGRAM, with settings as large as a big cloud's, in several shapes.
-set -e
-set -u
+# Runs the built program with settings as large as a big cloud's, in several shapes.
+. "$(dirname "$0")/helpers.sh"
 
 echo '{"proxies": {}}' > none.json
 
 # Each run takes a few seconds, and over a minute if every network or link is tried for each hop.
 expect_diff() {
-  code=0
-  timeout 30 "$PROGRAM" diff cloud.json "$1" many > out || code=$?
-  test "$code" = "$2" || { echo "$shape: exit code $code, where 124 means too slow"; exit 1; }
-  test "$(tail -n 1 out)" = "$3 of 400,000 requests would be attributed differently"
+  expect_exit "$2" timeout 30 "$PROGRAM" diff cloud.json "$1" many
+  expect_equal "$(tail -n 1 out)" "$3 of 400,000 requests would be attributed differently"
 }
 
 # Shares 10,000 blocks among $1 proxies, which have the start of each. $2 spells an address from its
 # last three numbers, and the prefix lengths go from $3 to $4. Half of the requests come from a
 # block's first address, and the others from outside its network.
 try_shape() {
-  shape=$*
+  echo "Trying the shape $*. Exit code 124 would mean too slow."
   awk -v proxies="$1" -v form="$2" -v shortest="$3" -v longest="$4" 'BEGIN {
     printf "{\"proxies\": {"
     for (p = 0; p < proxies; p++) {
