@@ -8,7 +8,7 @@ fn trace_only(address: Str, input: [u8]) -> CommandResult {
   run_command(shlex.join(["trace", "--only", address, "current"]), input: input)
 }
 
-test "--only picks out the README's requests as it shows" with scenarios {
+test "--only picks a proxy's requests, or a visitor's, out of the README's file" with scenarios {
   with_tool(() => {
     all = run_command("trace current requests").stdout
     lines = all.lines()

@@ -1,7 +1,14 @@
 // Examples of `trace` on plain lines.
 import server/scenarios { CommandResult, run_command, write_file }
 import ../main { with_tool }
-import ./helpers { printed, requests }
+import ./helpers { believed, printed, requests }
+
+test "the README's first request is read as it shows" with scenarios {
+  with_tool(() => {
+    expect run_command("trace current", input: "10.0.1.5 6.6.6.6, 203.0.113.9, 198.51.100.7\n")
+      == CommandResult { stdout: "line 1: {believed}\n" }
+  })
+}
 
 test "trace gives each request's client, reason and route" with scenarios {
   stdout = printed([
